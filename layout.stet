@@ -23,6 +23,10 @@ fn is_possible(segment_size: u32, window_count: u32) -> Bool {
   segment_size > 0 and window_count > 0 and (i128(window_count) + 2) * segment_size <= 1 << 32
 }
 
+pub fn Layout.of(segment_size: u32, window_count: u32) -> Layout? {
+  if is_possible(segment_size, window_count) { Layout { segment_size, window_count } } else { none }
+}
+
 // These curves were fitted to trials from 2 keys to 10 million. They leave enough spare cells that
 // fewer than one seed in ten stalls. A saved table holds its layout, so they're free to change.
 pub fn Layout.for_keys(key_count: KeyCount) -> Layout {

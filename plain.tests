@@ -1,0 +1,13 @@
+// Slow and obvious versions, written from the spec's words, for the tests to compare with.
+
+// Each key is given as its three cells. Says whether they can all be peeled off, by taking away one
+// key at a time that has a cell which no other key uses.
+pub fn can_peel(keys: [[Size; 3]]) -> Bool {
+  var left = copy keys
+  while left.find_where(key => key.any(cell => left.count(other => other.has(cell)) == 1))
+      is some(at) {
+    _ = left.remove(at)
+  }
+
+  left.is_empty()
+}
