@@ -9,15 +9,19 @@
 
 pub module
 
-import siphash
 import ./cells { Cells, Width }
+import ./keys
 import ./layout { Layout, max_keys }
 import ./peeling { Equation }
 
 pub type KeyCount = layout.KeyCount
 
-// A key is any bytes or text. It's borrowed, and only has to last until the table is built.
-pub data Entry { key: [u8], value: Int }
+// A key and its value, as in `Entry { key: "heron", value: 1 }`. The key is any bytes or text. It's
+// borrowed, and only has to last until the table is built.
+pub type Entry = keys.Entry
+
+// Has the positions, `first` and `second`, of two entries with the same key and different values.
+pub type Conflict = keys.Conflict
 
 pub type Table {
   // The seed that the table was built with, which is the first one that didn't stall.
@@ -28,11 +32,13 @@ pub type Table {
   cells: Cells,
 } where cells.count == layout.cell_count()
 
-pub type BuildError = no_seeds | every_seed_stalled | too_many_entries
+pub type BuildError = conflict(Conflict) | no_seeds | every_seed_stalled | too_many_entries
 
 BuildError is Shown {
   fn text(self) -> Text {
     match self {
+      :conflict(Conflict { first, second }) =>
+        "entries {first} and {second} have the same key but different values"
       :no_seeds => "no seeds were given for hashing the keys"
       :every_seed_stalled => "peeling stalled with every seed, so try some others"
       :too_many_entries => "a table can't be built from more than {max_keys.with_commas()} entries"
@@ -41,13 +47,14 @@ BuildError is Shown {
 }
 
 // Builds a table with the first of the seeds for which peeling doesn't stall. Fewer than one seed
-// in ten stalls, so eight different ones are plenty.
+// in ten stalls, so eight different ones are plenty. An entry may be repeated, and counts once.
 pub fn build(entries: [Entry], seeds: [u64]) -> Table fails BuildError {
   claim if succeeds {
     every entry in entries { result.get(entry.key) == entry.value }
   }
 
   claim if succeeds { seeds.has(result.seed) }
+  claim if fails :conflict(found) { keys.is_conflict(entries, found.first, found.second) }
 
   if seeds.is_empty() { fail :no_seeds }
   if entries.size > max_keys { fail :too_many_entries }
@@ -57,12 +64,11 @@ pub fn build(entries: [Entry], seeds: [u64]) -> Table fails BuildError {
   values = code_of.keys()
   width = code_width(values.size)
   for seed in seeds {
-    var equations = List.filled_by(entries.size, i => Equation {
-      hash: hash_key(entries[i].key, seed),
-      word: codes[i],
-    })
+    hashed = keys.without_repeats(entries, key => keys.hash(key, seed)) catch found {
+      fail :conflict(found)
+    }
 
-    equations.sort_by_int(equation => Int(equation.hash >> 1))
+    equations = hashed.map(item => Equation { hash: item.hash, word: codes[item.position] })
     layout = Layout.for_keys(equations.size)
     cells = peeling.solve(equations, layout, width) else continue
     built = Table { seed, key_count: equations.size, values, layout, cells }
@@ -85,7 +91,7 @@ pub fn Table.get(self, key: [u8]) -> Int? {
   claim never allocates
   claim if result is some(value) { @values.has(value) }
 
-  [a, b, c] = @layout.cells_of(hash_key(key, @seed))
+  [a, b, c] = @layout.cells_of(keys.hash(key, @seed))
   code = @cells.get(a) ^ @cells.get(b) ^ @cells.get(c)
   @values.get(Int(code))
 }
@@ -93,12 +99,4 @@ pub fn Table.get(self, key: [u8]) -> Int? {
 // The fewest bits that give each value a code of its own.
 fn code_width(value_count: KeyCount) -> Int {
   if value_count == 0 { 0 } else { u64(value_count - 1).bit_width() }
-}
-
-// Faster hashes have keys that collide whatever the seed is, and two of those in a list of names
-// would make every seed stall.
-fn hash_key(key: [u8], seed: u64) -> u64 {
-  var sip_key = [u8(0); 16]
-  sip_key.store_le64(0, seed)
-  siphash.siphash13(sip_key, 0, key)
 }

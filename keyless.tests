@@ -44,7 +44,7 @@ test "a table of no keys accepts nothing" (key: List<u8>) {
 
 fn stalls(names: [Text], seed: u64) -> Bool {
   layout = Layout.for_keys(names.size)
-  not plain.can_peel(names.map(name => layout.cells_of(hash_key(name, seed))))
+  not plain.can_peel(names.map(name => layout.cells_of(keys.hash(name, seed))))
 }
 
 test "it uses the first seed that doesn't stall, and fails if they all do" {
@@ -65,4 +65,25 @@ test "it uses the first seed that doesn't stall, and fails if they all do" {
 
 test "it needs a seed" {
   expect build([Entry { key: "heron", value: 1 }], []) fails :no_seeds
+}
+
+test "a key with two values is refused, and the failure says where" {
+  names = numbered("name", 1000)
+  entries = entries_of(names, 3) + [Entry { key: "name 7", value: 2 }]
+  expect build(entries, some_seeds) fails :conflict(Conflict { first: 7, second: 1000 })
+  expect "{BuildError.conflict(Conflict { first: 7, second: 1000 })}"
+    == "entries 7 and 1000 have the same key but different values"
+}
+
+test "a conflict is reported even if the only seed would stall" {
+  names = numbered("name", 30)
+  bad = List.filled_by(200, i => u64(i)).filter(seed => stalls(names, seed))
+  entries = entries_of(names, 3) + [Entry { key: "name 0", value: 1 }]
+  expect build(entries, bad[..1]) fails :conflict(Conflict { first: 0, second: 30 })
+}
+
+test "a repeated entry counts once" {
+  names = numbered("name", 50)
+  entries = entries_of(names, 3)
+  expect build(entries.repeat(each(2, 3, 300)), some_seeds) == build(entries, some_seeds)
 }

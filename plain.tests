@@ -1,5 +1,7 @@
 // Slow and obvious versions, written from the spec's words, for the tests to compare with.
 
+import ./keys { Conflict, Entry }
+
 // Each key is given as its three cells. Says whether they can all be peeled off, by taking away one
 // key at a time that has a cell which no other key uses.
 pub fn can_peel(keys: [[Size; 3]]) -> Bool {
@@ -10,4 +12,17 @@ pub fn can_peel(keys: [[Size; 3]]) -> Bool {
   }
 
   left.is_empty()
+}
+
+// Reads the entries in order, and stops at the first whose key has already had another value.
+pub fn first_conflict(entries: [Entry]) -> Conflict? {
+  for second, later in entries {
+    for first, earlier in entries[..second] {
+      if earlier.key == later.key and earlier.value != later.value {
+        return Conflict { first, second }
+      }
+    }
+  }
+
+  none
 }
