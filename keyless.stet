@@ -5,10 +5,13 @@
 //     expect animals.get("otter") == 2
 //
 // The table lists each distinct value once, and a value's code is its position in that list. Each
-// key's hash points to three cells, whose exclusive-or gives the code of its value.
+// key's hash points to three cells, whose exclusive-or gives the code of its value, masked by the
+// key's fingerprint. For a stranger the fingerprint doesn't cancel out, which leaves a random code.
+// So each bit that a cell has beyond what the codes need halves the chance that it's in the list.
 
 pub module
 
+import splitmix
 import ./cells { Cells, Width }
 import ./keys
 import ./layout { Layout, max_keys }
@@ -22,6 +25,9 @@ pub type Entry = keys.Entry
 
 // Has the positions, `first` and `second`, of two entries with the same key and different values.
 pub type Conflict = keys.Conflict
+
+// Each bit halves the chance of accepting an unknown key, and makes every cell one bit wider.
+pub type FingerprintBits = Int where 0 <= it <= 32
 
 pub type Table {
   // The seed that the table was built with, which is the first one that didn't stall.
@@ -48,7 +54,8 @@ BuildError is Shown {
 
 // Builds a table with the first of the seeds for which peeling doesn't stall. Fewer than one seed
 // in ten stalls, so eight different ones are plenty. An entry may be repeated, and counts once.
-pub fn build(entries: [Entry], seeds: [u64]) -> Table fails BuildError {
+pub fn build(entries: [Entry], seeds: [u64], fingerprint_bits: FingerprintBits = 0) -> Table
+    fails BuildError {
   claim if succeeds {
     every entry in entries { result.get(entry.key) == entry.value }
   }
@@ -62,13 +69,17 @@ pub fn build(entries: [Entry], seeds: [u64]) -> Table fails BuildError {
   var code_of = Map<Int, u32>()
   codes = entries.map(entry => code_of.get_or_insert(entry.value, u32(code_of.size)))
   values = code_of.keys()
-  width = code_width(values.size)
+  width = code_width(values.size) + fingerprint_bits
   for seed in seeds {
     hashed = keys.without_repeats(entries, key => keys.hash(key, seed)) catch found {
       fail :conflict(found)
     }
 
-    equations = hashed.map(item => Equation { hash: item.hash, word: codes[item.position] })
+    equations = hashed.map(item => Equation {
+      hash: item.hash,
+      word: u64(codes[item.position]) ^ fingerprint(item.hash),
+    })
+
     layout = Layout.for_keys(equations.size)
     cells = peeling.solve(equations, layout, width) else continue
     built = Table { seed, key_count: equations.size, values, layout, cells }
@@ -91,10 +102,23 @@ pub fn Table.get(self, key: [u8]) -> Int? {
   claim never allocates
   claim if result is some(value) { @values.has(value) }
 
-  [a, b, c] = @layout.cells_of(keys.hash(key, @seed))
-  code = @cells.get(a) ^ @cells.get(b) ^ @cells.get(c)
+  hash = keys.hash(key, @seed)
+  [a, b, c] = @layout.cells_of(hash)
+  code = @cells.get(a) ^ @cells.get(b) ^ @cells.get(c) ^ @cells.truncate(fingerprint(hash))
   @values.get(Int(code))
 }
+
+// Estimates the chance, from 0 to 1, that `get` returns a value for an unknown key. It doesn't hold
+// for keys that were chosen by someone who has the table.
+pub fn Table.false_accept_chance(self) -> F64 {
+  // A stranger either has the same 64-bit hash as a known key, or gets a random code.
+  same_hash = F64(@key_count) / 2.0.powi(64)
+  code_is_listed = F64(@values.size) / 2.0.powi(@cells.width)
+  code_is_listed + (1.0 - code_is_listed) * same_hash
+}
+
+// The layout mixes the hash too. The offset keeps a fingerprint independent of its key's cells.
+fn fingerprint(hash: u64) -> u64 { splitmix.mix(hash +% splitmix.increment) }
 
 // The fewest bits that give each value a code of its own.
 fn code_width(value_count: KeyCount) -> Int {

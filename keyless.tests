@@ -24,22 +24,23 @@ test "each key returns its own value" {
   for entry in entries { expect built.get(entry.key) == entry.value }
 }
 
-test "it answers like a Map" (model: Map<List<u8>, Int>) {
+test "it answers like a Map" (model: Map<List<u8>, Int>, bits: FingerprintBits) {
   var entries = List<Entry>()
   for key, value in model { entries.push(Entry { key, value }) }
-  built = build(entries, some_seeds)
+  built = build(entries, some_seeds, bits)
   for key, value in model { expect built.get(key) == value }
 }
 
 test "each key returns its value in both layouts, and where a code needs one more bit" {
   names = numbered("name", each(1, 300, 19_999, 20_000))
   value_count = each(1, 2, 3, 256, 257, 20_000)
-  built = build(entries_of(names, value_count), some_seeds)
+  built = build(entries_of(names, value_count), some_seeds, each(0, 32))
   for i, name in names { expect built.get(name) == i % value_count }
 }
 
-test "a table of no keys accepts nothing" (key: List<u8>) {
-  expect build([], some_seeds).get(key) is none
+test "a table of no keys accepts nothing" (key: List<u8>, bits: FingerprintBits) {
+  built = build([], some_seeds, bits)
+  expect built.get(key) is none and built.false_accept_chance() == 0.0
 }
 
 fn stalls(names: [Text], seed: u64) -> Bool {
@@ -86,4 +87,25 @@ test "a repeated entry counts once" {
   names = numbered("name", 50)
   entries = entries_of(names, 3)
   expect build(entries.repeat(each(2, 3, 300)), some_seeds) == build(entries, some_seeds)
+}
+
+test "strangers are accepted as often as the table says" {
+  (value_count, bits, chance) = each(
+    (1, 0, 1.0),
+    (4, 0, 1.0),
+    (5, 0, 0.625),
+    (1, 1, 0.5),
+    (3, 4, 0.046875),
+    (16, 8, 0.00390625),
+    (2, 32, 2.0.powi(-32)),
+  )
+
+  // With only a few keys, most of the cells are zero, which mustn't favor any answer.
+  names = numbered("name", each(value_count, 25_000))
+  built = build(entries_of(names, value_count), some_seeds, bits)
+  expect (built.false_accept_chance() / chance - 1.0).abs() < 0.00001
+
+  accepted = F64(numbered("stranger", 50_000).count(name => built.get(name) is not none))
+  deviation = (50_000.0 * chance * (1.0 - chance)).sqrt()
+  expect (accepted - 50_000.0 * chance).abs() <= 4.0 * deviation
 }
