@@ -4,7 +4,7 @@ must not panic
 
 // A cell can start at any bit of a byte, so it's read from the nine bytes that could hold it. The
 // last cell needs this many spare bytes behind it for that.
-pub const padding = 9
+const padding = 9
 
 pub type Width = Int where 0 <= it <= 63
 pub type CellCount = Int where 0 <= it <= 1 << 32
@@ -18,6 +18,15 @@ pub fn packed_size(count: CellCount, width: Width) -> Size { (count * width + 7)
 pub fn Cells.zeroed(count: CellCount, width: Width) -> Cells {
   Cells { count, width, bytes: List.filled(packed_size(count, width) + padding, u8(0)) }
 }
+
+pub fn Cells.from_packed(count: CellCount, width: Width, take bytes: List<u8>) -> Cells {
+  require bytes.size == packed_size(count, width)
+
+  bytes.grow_by(padding, 0)
+  Cells { count, width, bytes }
+}
+
+pub fn Cells.packed(self) -> [u8] { @bytes[..@bytes.size - padding] }
 
 // Keeps as many of a number's low bits as a cell has.
 pub fn Cells.truncate(self, number: u64) -> u64 { number & ((u64(1) << @width) - 1) }

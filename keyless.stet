@@ -11,8 +11,10 @@
 
 pub module
 
+part saving
+
 import splitmix
-import ./cells { Cells, Width }
+import ./cells { Cells, Width, packed_size }
 import ./keys
 import ./layout { Layout, max_keys }
 import ./peeling { Equation }

@@ -109,3 +109,71 @@ test "strangers are accepted as often as the table says" {
   deviation = (50_000.0 * chance * (1.0 - chance)).sqrt()
   expect (accepted - 50_000.0 * chance).abs() <= 4.0 * deviation
 }
+
+test "a saved table loads as the same table" (
+  model: Map<List<u8>, Int>,
+  bits: FingerprintBits,
+  seed: u64,
+) {
+  var entries = List<Entry>()
+  for key, value in model { entries.push(Entry { key, value }) }
+  built = build(entries, [seed] + some_seeds, bits)
+  loaded = Table.from_bytes(built.to_bytes())
+  expect loaded == built
+  for key, value in model { expect loaded.get(key) == value }
+}
+
+test "bits per key is the size of all that's saved, however long the keys are" {
+  names = numbered("long".repeat(each(0, 100)), 1000)
+  built = build(entries_of(names, 4), some_seeds, 6)
+
+  // There are 1,302 cells of 8 bits, 4 values, the header and the checksum.
+  expect built.to_bytes().size == 1302 + 32 + 30 + 4
+  expect built.bits_per_key() == 10.944
+}
+
+test "a table of no keys has no finite size for each" {
+  expect build([], some_seeds).bits_per_key() == F64.infinity()
+}
+
+fn saved_sample() -> List<u8> {
+  build(entries_of(numbered("name", 9), 3), some_seeds, 5).to_bytes()
+}
+
+test "any flipped bit is refused" {
+  saved = saved_sample()
+  for bit in 0..saved.size * 8 {
+    var bytes = copy saved
+    bytes[bit / 8] ^= u8(1) << (bit % 8)
+    match bit / 8 {
+      0..=3 => expect Table.from_bytes(bytes) fails :not_a_table
+      4 => expect Table.from_bytes(bytes) fails :unknown_version(_)
+      else => expect Table.from_bytes(bytes) fails :damaged
+    }
+  }
+}
+
+test "a table that's cut short or has more after it is refused" {
+  saved = saved_sample()
+  for size in 0..4 { expect Table.from_bytes(saved[..size]) fails :not_a_table }
+  for size in 4..saved.size { expect Table.from_bytes(saved[..size]) fails :damaged }
+  expect Table.from_bytes(saved + [0]) fails :damaged
+}
+
+fn with_checksum_mended(take bytes: List<u8>) -> List<u8> {
+  bytes.store_le32(bytes.size - 4, crc.crc32(0, bytes[..bytes.size - 4]))
+  bytes
+}
+
+test "an impossible header is refused, even with the right checksum" {
+  var bytes = saved_sample()
+  bytes.store_le32(each(14, 18, 22, 26), each(0, 0xffff_ffff))
+  expect Table.from_bytes(with_checksum_mended(bytes)) fails :damaged
+}
+
+test "cells that are too narrow for the values' codes are refused" {
+  var bytes = saved_sample()
+  bytes[5] = 0
+  bytes.remove_range(header_size + 3 * value_size, bytes.size - checksum_size)
+  expect Table.from_bytes(with_checksum_mended(bytes)) fails :damaged
+}
