@@ -1,3 +1,4 @@
+import codec
 import ./plain
 
 const some_seeds: List<u64> = [1, 2, 3, 4, 5, 6, 7, 8]
@@ -176,4 +177,22 @@ test "cells that are too narrow for the values' codes are refused" {
   bytes[5] = 0
   bytes.remove_range(header_size + 3 * value_size, bytes.size - checksum_size)
   expect Table.from_bytes(with_checksum_mended(bytes)) fails :damaged
+}
+
+// Devices hold tables that were saved by earlier releases. If this fails, the format or the hashing
+// has changed, and needs a new version.
+test "a table that was saved in version 1 still gives its answers" {
+  header = "4b45594c"
+    + "01"
+    + "07"
+    + "0807060504030201"
+    + "03000000"
+    + "03000000"
+    + "08000000"
+    + "01000000"
+  values = "0700000000000000" + "feffffffffffffff" + "2c01000000000000"
+  packed = "00001ac00700000080040000000000000000000000"
+  loaded = Table.from_bytes(try codec.from_hex(header + values + packed + "fc7b3337"))
+  expect loaded.get("heron") == 7 and loaded.get("otter") == -2
+  expect loaded.get("a rather longer name") == 300 and loaded.get("gull") is none
 }
