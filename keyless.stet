@@ -62,15 +62,20 @@ pub fn build(entries: [Entry], seeds: [u64], fingerprint_bits: FingerprintBits =
     every entry in entries { result.get(entry.key) == entry.value }
   }
 
+  // The table can't make up a value, even for a stranger.
+  claim if succeeds {
+    every value in result.values {
+      any entry in entries { entry.value == value }
+    }
+  }
+
   claim if succeeds { seeds.has(result.seed) }
   claim if fails :conflict(found) { keys.is_conflict(entries, found.first, found.second) }
 
   if seeds.is_empty() { fail :no_seeds }
   if entries.size > max_keys { fail :too_many_entries }
 
-  var code_of = Map<Int, u32>()
-  codes = entries.map(entry => code_of.get_or_insert(entry.value, u32(code_of.size)))
-  values = code_of.keys()
+  (values, codes) = assign_codes(entries)
   width = code_width(values.size) + fingerprint_bits
   for seed in seeds {
     hashed = keys.without_repeats(entries, key => keys.hash(key, seed)) catch found {
@@ -121,6 +126,21 @@ pub fn Table.false_accept_chance(self) -> F64 {
 
 // The layout mixes the hash too. The offset keeps a fingerprint independent of its key's cells.
 fn fingerprint(hash: u64) -> u64 { splitmix.mix(hash +% splitmix.increment) }
+
+// Returns the distinct values in the order that they first appear, and each entry's code.
+fn assign_codes(entries: [Entry]) -> (List<Int>, List<u32>) {
+  claim every value in result.0 {
+    any entry in entries { entry.value == value }
+  }
+
+  var code_of = Map<Int, u32>(), codes = List<u32>()
+  codes.reserve(entries.size)
+  for entry in entries {
+    codes.push(code_of.get_or_insert(entry.value, u32(code_of.size)))
+  }
+
+  (code_of.keys(), codes)
+}
 
 // The fewest bits that give each value a code of its own.
 fn code_width(value_count: KeyCount) -> Int {
