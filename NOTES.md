@@ -11,3 +11,12 @@
 4. The table doesn't keep my keys, and its size doesn't depend on how long they are.
 5. The bits per key and the chance of accepting a stranger that the table reports are true.
 6. A table that I save gives the same answers when it's loaded, and a damaged one is refused without a crash.
+
+## Other rules
+- Keys are compared byte for byte, so case and Unicode forms matter. The empty key is a key.
+- An entry that's repeated with the same value is accepted, and counts once.
+- Of several conflicts, the one reported is the earliest entry that contradicts another, with its key's first entry. Positions start at 0, and the report doesn't depend on the seeds.
+- An empty list of seeds is refused before the entries are looked at.
+- A table may have no keys. It accepts nothing, and its bits per key is infinite.
+- If the number of values isn't a power of two, the unused codes reject some strangers even without fingerprints, and the estimate allows for that.
+- A table that was saved in version 1 of the format has to go on loading, with the same answers.
