@@ -1,5 +1,3 @@
-import arrays
-
 test "any number of keys gets more cells than keys, but not many more" (key_count: KeyCount) {
   cell_count = Layout.for_keys(key_count).cell_count()
   expect key_count < cell_count <= key_count * 13 / 10 + 32
@@ -12,8 +10,9 @@ test "large tables have under 1.12 cells for each key" {
 
 test "a key's cells are in three segments in a row" (key_count: KeyCount, hash: u64) {
   layout = Layout.for_keys(key_count)
-  [a, b, c] = arrays.map(layout.cells_of(hash), cell => cell / layout.segment_size)
-  expect b == a + 1 and c == a + 2 and a < layout.window_count
+  segments = layout.cells_of(hash).map(cell => cell / layout.segment_size)
+  first = segments[0]
+  expect segments == [first, first + 1, first + 2] and first < layout.window_count
 }
 
 test "every cell gets used" {
