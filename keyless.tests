@@ -1,5 +1,6 @@
 import codec
 import ./plain
+import ./version_1
 
 const some_seeds: List<u64> = [1, 2, 3, 4, 5, 6, 7, 8]
 
@@ -195,4 +196,33 @@ test "a table that was saved in version 1 still gives its answers" {
   loaded = Table.from_bytes(try codec.from_hex(header + values + packed + "fc7b3337"))
   expect loaded.get("heron") == 7 and loaded.get("otter") == -2
   expect loaded.get("a rather longer name") == 300 and loaded.get("gull") is none
+}
+
+// It has 26 windows, and was saved by the first release. Don't make it again from later code.
+const saved_with_windows: [u8] = embed "golden/version_1_windows.keyl"
+
+test "a table of many windows that was saved in version 1 still gives its answers" {
+  loaded = Table.from_bytes(saved_with_windows)
+  expect loaded.seed == 0xfedc_ba98_7654_3210 and loaded.key_count == 20_000
+  for i, name in numbered("name", 20_000) { expect loaded.get(name) == i % 3 }
+
+  strangers = numbered("stranger", 1000)
+  expect strangers.count(name => loaded.get(name) is not none) == 379
+  for name in strangers {
+    expect loaded.get(name) == version_1.get(saved_with_windows, name)
+  }
+}
+
+type ValueCount = Int where 1 <= it <= 300
+
+test "what's saved today is read rightly by a device that knows version 1" (
+  value_count: ValueCount,
+  bits: FingerprintBits,
+  seed: u64,
+) {
+  names = numbered("name", each(300, 20_000))
+  built = build(entries_of(names, value_count), [seed] + some_seeds, bits)
+  saved = built.to_bytes()
+  for i, name in names[..300] { expect version_1.get(saved, name) == i % value_count }
+  for name in numbered("stranger", 100) { expect version_1.get(saved, name) == built.get(name) }
 }

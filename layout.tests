@@ -1,3 +1,5 @@
+import ./version_1
+
 test "any number of keys gets more cells than keys, but not many more" (key_count: KeyCount) {
   cell_count = Layout.for_keys(key_count).cell_count()
   expect key_count < cell_count <= key_count * 13 / 10 + 32
@@ -20,4 +22,15 @@ test "every cell gets used" {
   var used = Set<Int>(), state = u64(0)
   for _ in 0..1000 { used.extend(layout.cells_of(splitmix.next(edit state))) }
   expect used.size == 49
+}
+
+// A table that's too large to keep as a sample has to go on loading too.
+test "a hash points to the cells that it did in version 1, in a layout of any size" (seed: u64) {
+  (segment_size, window_count) =
+    each((1, 1), (8, 1), (7, 2), (878, 26), (32_000, 347), (1 << 30, 2), (1, (1 << 32) - 2))
+  layout = Layout { segment_size: u32(segment_size), window_count: u32(window_count) }
+  for hash in [0, u64.max_value(), seed, splitmix.mix(seed)] {
+    expect layout.cells_of(hash).map(cell => Int(cell))
+      == version_1.cells_of(hash, segment_size, window_count)
+  }
 }

@@ -15,6 +15,7 @@
 //   4 bytes   the CRC-32 of all that comes before
 //
 // The version also stands for how a key is hashed, pointed at its cells and given a fingerprint.
+// version_1.tests spells those out.
 
 part of keyless
 
