@@ -1,4 +1,5 @@
 import codec
+import sim
 import ./plain
 import ./version_1
 
@@ -123,6 +124,20 @@ test "a saved table loads as the same table" (
   loaded = Table.from_bytes(built.to_bytes())
   expect loaded == built
   for key, value in model { expect loaded.get(key) == value }
+}
+
+test "loading takes room for the values, and none for the cells" {
+  (key_count, value_count) = each((0, 0), (1, 1), (20_000, 3))
+  built = build(entries_of(numbered("name", key_count), value_count), some_seeds, 32)
+
+  // This has no spare room, so the cells would have to move if loading made the list any longer.
+  var saved = built.to_bytes()
+  saved.shrink_to_fit()
+
+  var loaded: Table? = none
+  allocated = sim.bytes_allocated(() => { loaded = Table.from_bytes(saved.take()) })
+  expect allocated <= 8 * value_count
+  expect loaded == built
 }
 
 test "bits per key is the size of all that's saved, however long the keys are" {
