@@ -64,3 +64,9 @@ pub inline fn Layout.cells_of(self, hash: u64) -> [Size; 3] {
     start + 2 * size + Int(mixed.rotate_left(32).mul_high(@segment_size)),
   ]
 }
+
+pub spec fn Layout.points_to(self, hash: u64, cell: Int) -> Bool {
+  opaque
+  [a, b, c] = @cells_of(hash)
+  cell == a or cell == b or cell == c
+}
