@@ -18,6 +18,7 @@ pub fn solve(equations: [Equation], layout: Layout, width: Width) -> Cells? {
   require equations.size <= max_keys
   claim never panics
   claim terminates
+  claim (result is none) == has_knot(equations, layout)
   claim if result is some(cells) {
     cells.count == layout.cell_count()
       and cells.width == width
@@ -34,6 +35,25 @@ pub spec fn is_solved(equation: Equation, cells: Cells, layout: Layout) -> Bool 
   opaque
   [a, b, c] = layout.cells_of(equation.hash)
   cells.cell(a) ^ cells.cell(b) ^ cells.cell(c) == cells.truncate(equation.word)
+}
+
+// A knot is some of the equations, given by their positions, of which none has a cell that the rest
+// don't use. Peeling can't remove the first of them, in whatever order it goes.
+pub spec fn is_knot(knot: [Int], equations: [Equation], layout: Layout) -> Bool {
+  knot.size > 0 and (every at in knot { 0 <= at < equations.size }) and every at in knot {
+    every cell: Int {
+      if layout.points_to(equations[at].hash, cell) {
+        any other in knot {
+          other != at and layout.points_to(equations[other].hash, cell)
+        }
+      }
+    }
+  }
+}
+
+pub spec fn has_knot(equations: [Equation], layout: Layout) -> Bool {
+  opaque
+  any knot: List<Int> { is_knot(knot, equations, layout) }
 }
 
 fn users_of(equations: [Equation], layout: Layout) -> List<Users> {
@@ -78,6 +98,7 @@ fn peel(edit users: [Users], layout: Layout, equations: ProofOnly<List<Equation>
   proved require is_tallied(users, equations, layout, [])
   claim is_peeling_order(result, users, layout)
   claim if result.size >= equations.size { has_all(result, users, equations) }
+  claim (result.size < equations.size) == has_knot(equations, layout)
 
   var peeled = List<u32>(), pending = List<u32>()
   peeled.reserve(users.size)
@@ -87,12 +108,15 @@ fn peel(edit users: [Users], layout: Layout, equations: ProofOnly<List<Equation>
   proof starts_peeling(users, equations, layout)
   for swept in 0..users.size {
     invariant pending.size == 0 and is_progress(users, peeled, equations, layout, taken)
+    invariant every passed in 0..swept { users[passed].count != 1 }
 
     if users[swept].count != 1 { continue }
     pending.push(u32(swept))
     while pending.pop() is some(cell) {
       invariant is_progress(users, peeled, equations, layout, taken)
       invariant every waiting in pending { waiting <= swept }
+      invariant users[swept].count <= 1
+      invariant every passed in 0..=swept { users[passed].count != 1 or pending.has(u32(passed)) }
       invariant pending.size <= 1 + 3 * peeled.size
 
       spec left = equations.size - peeled.size
@@ -114,7 +138,15 @@ fn peel(edit users: [Users], layout: Layout, equations: ProofOnly<List<Equation>
     }
   }
 
-  proof ends_peeling(users, peeled, equations, layout, taken)
+  proof {
+    ends_peeling(users, peeled, equations, layout, taken)
+    if peeled.size < equations.size {
+      the_rest_are_a_knot(users, peeled, equations, layout, taken)
+    } else {
+      no_knot_is_peeled(users, peeled, equations, layout, taken)
+    }
+  }
+
   peeled
 }
 
@@ -133,6 +165,10 @@ inline fn remove_user(
   claim is_changed(old users, users, layout, equation, -1)
   claim pending.size <= old pending.size + 3
   claim every waiting in pending { waiting < swept or (old pending).has(waiting) }
+  claim every waiting in old pending { pending.has(waiting) }
+  claim every cell in 0..min(swept, users.size) {
+    if layout.points_to(equation.hash, cell) and users[cell].count == 1 { pending.has(u32(cell)) }
+  }
 
   proof points_to_its_cells(layout, equation.hash)
   for cell in layout.cells_of(equation.hash) {

@@ -260,6 +260,94 @@ proof fn ends_peeling(
   }
 }
 
+// If no cell has just one user, each equation that's left shares all three of its cells.
+proof fn the_rest_are_a_knot(
+  users: [Users],
+  peeled: [u32],
+  equations: [Equation],
+  layout: Layout,
+  taken: [Int],
+) {
+  require is_progress(users, peeled, equations, layout, taken),
+    peeled.size < equations.size <= max_keys
+  require users.size == layout.cell_count(), every cell in 0..users.size { users[cell].count != 1 }
+  claim has_knot(equations, layout)
+
+  unfold is_progress(users, peeled, equations, layout, taken)
+  knot = range_list(0, equations.size).filter(at => not taken.has(at))
+  prove every at: Int {
+    knot.has(at) == (0 <= at < equations.size and not taken.has(at))
+  }
+
+  prove every at in knot {
+    every cell: Int {
+      if layout.points_to(equations[at].hash, cell) {
+        any other in knot {
+          other != at and layout.points_to(equations[other].hash, cell)
+        }
+      }
+    }
+  } by {
+    points_to_its_cells(layout, equations[at].hash)
+    tally_without(equations, layout, taken, cell, at, equations.size)
+    other = user_of(equations, layout, taken + [at], cell, equations.size)
+    prove is_user(equations, layout, taken + [at], cell, other)
+    prove knot.has(other)
+  }
+
+  prove is_knot(knot, equations, layout)
+  unfold has_knot(equations, layout)
+}
+
+proof fn no_knot_is_peeled(
+  users: [Users],
+  peeled: [u32],
+  equations: [Equation],
+  layout: Layout,
+  taken: [Int],
+) {
+  require is_progress(users, peeled, equations, layout, taken), peeled.size >= equations.size
+  claim not has_knot(equations, layout)
+
+  unfold is_progress(users, peeled, equations, layout, taken)
+  prove every knot: List<Int> { not is_knot(knot, equations, layout) } by {
+    if is_knot(knot, equations, layout) {
+      knot_outlasts(knot, users, peeled, equations, layout, taken, taken.size)
+      prove taken.has(knot[0])
+    }
+  }
+
+  unfold has_knot(equations, layout)
+}
+
+// The first of a knot to be peeled would have shared its cell with one that was peeled later.
+proof fn knot_outlasts(
+  knot: [Int],
+  users: [Users],
+  peeled: [u32],
+  equations: [Equation],
+  layout: Layout,
+  taken: [Int],
+  end: Int,
+) {
+  require is_progress(users, peeled, equations, layout, taken), peeled.size >= equations.size
+  require is_knot(knot, equations, layout), 0 <= end <= taken.size
+  claim every k in 0..end { not knot.has(taken[k]) }
+
+  if end == 0 { return }
+  knot_outlasts(knot, users, peeled, equations, layout, taken, end - 1)
+  unfold is_progress(users, peeled, equations, layout, taken)
+  prove layout.points_to(equations[taken[end - 1]].hash, peeled[end - 1])
+  prove every other in knot {
+    other == taken[end - 1] or not layout.points_to(equations[other].hash, peeled[end - 1])
+  } by {
+    prove taken.has(other)
+    if taken.find(other) is some(k) {
+      prove k >= end - 1 and users[peeled[k]].sum == equations[other]
+    }
+  }
+}
+
 // Two rows of cells are the same, apart from one cell.
 spec fn differ_at(before: Cells, after: Cells, cell: Int) -> Bool {
   after.count == before.count
