@@ -1,5 +1,7 @@
 // Hashes the builder's keys, and finds the ones that were given more than once.
 
+part proofs/keys
+
 import siphash
 import ./layout { max_keys }
 
@@ -23,21 +25,36 @@ pub fn hash(key: [u8], seed: u64) -> u64 {
 // earliest entry that contradicts another, so that the report doesn't depend on the hash.
 pub fn without_repeats(entries: [Entry], hash_of: fn([u8]) -> u64) -> List<Hashed> fails Conflict {
   require entries.size <= max_keys
-  claim if fails Conflict { first, second } { is_conflict(entries, first, second) }
+  claim never panics
+  claim terminates
+  claim fails == has_conflict(entries)
+  claim if fails Conflict { first, second } { is_earliest_conflict(entries, first, second) }
+  claim if succeeds {
+    has_each_key_once(result, entries) and result.size == count_keys(entries)
+  }
 
-  var hashed =
-    List.filled_by(entries.size, i => Hashed { hash: hash_of(entries[i].key), position: u32(i) })
+  claim if succeeds {
+    every item in result { item.hash == hash_of(entries[item.position].key) }
+  }
 
-  // The sort is stable, so a key's first entry comes before its repeats. Flipping the top bit puts
-  // signed numbers in the order of the unsigned ones.
-  hashed.sort_by_int(item => Int.wrap(item.hash ^ (1 << 63)))
-
+  var hashed = sorted_by_hash(entries, hash_of)
+  spec sorted = hashed
   var kept = 0, earliest: Conflict? = none
   for i in 0..hashed.size {
+    invariant 0 <= kept <= i and hashed.size == sorted.size
+    invariant every ahead in i..sorted.size { hashed[ahead] == sorted[ahead] }
+    invariant is_kept(hashed[..kept], sorted, i, entries)
+    invariant is_earliest_so_far(earliest, sorted, i, entries)
+
     item = hashed[i]
+    spec before = hashed[..kept]
+    spec was_earliest = earliest
+    proof looks_up_next(before, sorted, i, entries)
     first = find_key(hashed[..kept], item, entries) else {
       hashed[kept] = item
       kept += 1
+      prove hashed[..kept] == before + [item]
+      proof notes_next(earliest, earliest, sorted, i, entries)
       continue
     }
 
@@ -45,6 +62,13 @@ pub fn without_repeats(entries: [Entry], hash_of: fn([u8]) -> u64) -> List<Hashe
     if entries[first].value != entries[item.position].value and is_earliest {
       earliest = Conflict { first, second: item.position }
     }
+
+    proof notes_next(was_earliest, earliest, sorted, i, entries)
+  }
+
+  proof {
+    noted_all(earliest, sorted, entries)
+    kept_all(hashed[..kept], sorted, entries)
   }
 
   if earliest is some(conflict) { fail conflict }
@@ -52,10 +76,57 @@ pub fn without_repeats(entries: [Entry], hash_of: fn([u8]) -> u64) -> List<Hashe
   hashed
 }
 
+fn sorted_by_hash(entries: [Entry], hash_of: fn([u8]) -> u64) -> List<Hashed> {
+  proved require entries.size <= max_keys
+  claim is_in_order(result, entries)
+  claim every item in result {
+    item.position < entries.size and item.hash == hash_of(entries[item.position].key)
+  }
+
+  var hashed =
+    List.filled_by(entries.size, i => Hashed { hash: hash_of(entries[i].key), position: u32(i) })
+
+  // The sort is stable, so a key's first entry comes before its repeats.
+  spec unsorted = hashed
+  hashed.sort_by_int(item => signed(item.hash))
+  prove every item in hashed {
+    item.position < entries.size and item == unsorted[item.position]
+  }
+
+  prove every later in 0..hashed.size {
+    every i in 0..later {
+      hashed[i].hash < hashed[later].hash
+        or (hashed[i].hash == hashed[later].hash and hashed[i].position < hashed[later].position)
+    }
+  }
+
+  proof sorting_puts_in_order(unsorted, hashed, entries)
+  hashed
+}
+
+// Flipping the top bit puts signed numbers in the order of the unsigned ones.
+fn signed(hash: u64) -> Int {
+  claim result == Int(hash) - (1 << 63)
+
+  Int.wrap(hash ^ (1 << 63))
+}
+
 // Returns the position of the entry that has the same key as `item`. Only the last of `kept` can
 // have its hash. Different keys can share a hash too, so the keys themselves are compared.
 fn find_key(kept: [Hashed], item: Hashed, entries: [Entry]) -> u32? {
-  for other in reverse kept {
+  proved require can_precede(kept, item, entries)
+  claim match result {
+    some(found) => any other in kept {
+      other.position == found and have_same_key(entries, found, item.position)
+    }
+    none => every other in kept { not have_same_key(entries, other.position, item.position) }
+  }
+
+  for at, other in reverse kept {
+    invariant every k in at..kept.size {
+      not have_same_key(entries, kept[k].position, item.position)
+    }
+
     if other.hash != item.hash { break }
     if entries[other.position].key == entries[item.position].key { return other.position }
   }
@@ -63,9 +134,46 @@ fn find_key(kept: [Hashed], item: Hashed, entries: [Entry]) -> u32? {
   none
 }
 
+pub spec fn have_same_key(entries: [Entry], a: Int, b: Int) -> Bool {
+  0 <= a < entries.size and 0 <= b < entries.size and entries[a].key == entries[b].key
+}
+
 pub spec fn is_conflict(entries: [Entry], first: Int, second: Int) -> Bool {
-  0 <= first < entries.size
-    and 0 <= second < entries.size
-    and entries[first].key == entries[second].key
-    and entries[first].value != entries[second].value
+  have_same_key(entries, first, second) and entries[first].value != entries[second].value
+}
+
+pub spec fn has_conflict(entries: [Entry]) -> Bool {
+  any second in 0..entries.size {
+    any first in 0..entries.size { is_conflict(entries, first, second) }
+  }
+}
+
+// No entry before `second` contradicts an earlier one, and `first` is its key's first entry.
+pub spec fn is_earliest_conflict(entries: [Entry], first: Int, second: Int) -> Bool {
+  is_conflict(entries, first, second) and is_first(entries, first) and every b in 0..second {
+    every a in 0..b { not is_conflict(entries, a, b) }
+  }
+}
+
+// No earlier entry has this one's key.
+pub spec fn is_first(entries: [Entry], at: Int) -> Bool {
+  opaque
+  every earlier in 0..at { not have_same_key(entries, earlier, at) }
+}
+
+// The number of distinct keys.
+pub spec fn count_keys(entries: [Entry]) -> Int {
+  range_list(0, entries.size).count(at => is_first(entries, at))
+}
+
+pub spec fn has_each_key_once(hashed: [Hashed], entries: [Entry]) -> Bool {
+  (every item in hashed { item.position < entries.size })
+    and (every at in 0..entries.size {
+      any item in hashed { have_same_key(entries, item.position, at) }
+    })
+    and every later in 0..hashed.size {
+      every k in 0..later {
+        not have_same_key(entries, hashed[k].position, hashed[later].position)
+      }
+    }
 }

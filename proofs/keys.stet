@@ -1,0 +1,254 @@
+// Why one pass over the sorted hashes finds every repeat and every conflict: a key's first entry
+// comes before its others, and only items with the same hash lie between them.
+
+part of keys
+
+// The position of the first entry that has the same key as the one at `at`.
+spec fn first_of(entries: [Entry], at: Int) -> Int {
+  opaque
+
+  require 0 <= at < entries.size
+  claim result <= at and have_same_key(entries, result, at) and is_first(entries, result)
+
+  found = entries.find_where(entry => entry.key == entries[at].key) else at
+  proof unfold is_first(entries, found)
+  found
+}
+
+proof fn first_is_least(entries: [Entry], first: Int, other: Int) {
+  claim if is_first(entries, first) and have_same_key(entries, first, other) { first <= other }
+
+  unfold is_first(entries, first)
+}
+
+// Each entry has one item. They're in order of their hashes, and a key's are in the order given.
+spec fn is_in_order(sorted: [Hashed], entries: [Entry]) -> Bool {
+  opaque
+  sorted.size == entries.size
+    and (every item in sorted { item.position < entries.size })
+    and (every at in 0..entries.size {
+      any item in sorted { item.position == at }
+    })
+    and sorted.count(item => is_first(entries, item.position)) == count_keys(entries)
+    and every later in 0..sorted.size {
+      every i in 0..later { comes_before(sorted[i], sorted[later], entries) }
+    }
+}
+
+spec fn comes_before(a: Hashed, b: Hashed, entries: [Entry]) -> Bool {
+  a.hash <= b.hash
+    and if have_same_key(entries, a.position, b.position) {
+      a.hash == b.hash and a.position < b.position
+    }
+}
+
+proof fn sorting_puts_in_order(unsorted: [Hashed], sorted: [Hashed], entries: [Entry]) {
+  require unsorted.size == entries.size,
+    sorted.size == entries.size,
+    is_permutation(sorted, unsorted)
+  require every at in 0..entries.size { unsorted[at].position == at }
+  require every a in sorted {
+    a.position < entries.size and every b in sorted {
+      if have_same_key(entries, a.position, b.position) { a.hash == b.hash }
+    }
+  }
+
+  require every later in 0..sorted.size {
+    every i in 0..later {
+      sorted[i].hash < sorted[later].hash
+        or (sorted[i].hash == sorted[later].hash and sorted[i].position < sorted[later].position)
+    }
+  }
+
+  claim is_in_order(sorted, entries)
+
+  prove every at in 0..entries.size {
+    any item in sorted { item.position == at }
+  } by {
+    prove sorted.has(unsorted[at])
+  }
+
+  counts_firsts(unsorted, entries, entries.size)
+  prove sorted.count(item => is_first(entries, item.position))
+    == unsorted.count(item => is_first(entries, item.position))
+  unfold is_in_order(sorted, entries)
+}
+
+proof fn counts_firsts(unsorted: [Hashed], entries: [Entry], end: Int) {
+  require 0 <= end <= unsorted.size, every at in 0..unsorted.size { unsorted[at].position == at }
+  claim unsorted[..end].count(item => is_first(entries, item.position))
+    == range_list(0, end).count(at => is_first(entries, at))
+
+  if end > 0 { counts_firsts(unsorted, entries, end - 1) }
+}
+
+// `kept` has the first entry of each key among the first `done` items, in the same order.
+spec fn is_kept(kept: [Hashed], sorted: [Hashed], done: Int, entries: [Entry]) -> Bool {
+  0 <= done <= sorted.size
+    and kept == sorted[..done].filter(item => is_first(entries, item.position))
+}
+
+// What find_key relies on to stop at the first other hash.
+spec fn can_precede(kept: [Hashed], item: Hashed, entries: [Entry]) -> Bool {
+  item.position < entries.size
+    and (every other in kept {
+      other.position < entries.size and comes_before(other, item, entries)
+    })
+    and every later in 0..kept.size {
+      every k in 0..later { kept[k].hash <= kept[later].hash }
+    }
+}
+
+// Leaving items out keeps the rest in order.
+proof fn kept_in_order(kept: [Hashed], sorted: [Hashed], done: Int, entries: [Entry]) {
+  require is_in_order(sorted, entries), is_kept(kept, sorted, done, entries)
+  claim every item in kept {
+    is_first(entries, item.position) and any i in 0..done { sorted[i] == item }
+  }
+
+  claim every i in 0..done {
+    if is_first(entries, sorted[i].position) { kept.has(sorted[i]) }
+  }
+
+  claim every later in 0..kept.size {
+    every k in 0..later { comes_before(kept[k], kept[later], entries) }
+  }
+
+  unfold is_in_order(sorted, entries)
+  if done > 0 {
+    kept_in_order(
+      sorted[..done - 1].filter(item => is_first(entries, item.position)),
+      sorted,
+      done - 1,
+      entries,
+    )
+  }
+}
+
+proof fn looks_up_next(kept: [Hashed], sorted: [Hashed], done: Int, entries: [Entry]) {
+  require is_in_order(sorted, entries), is_kept(kept, sorted, done, entries), done < sorted.size
+
+  spec item = sorted[done]
+  claim can_precede(kept, item, entries)
+  claim every other in kept {
+    if have_same_key(entries, other.position, item.position) {
+      other.position == first_of(entries, item.position)
+        and is_kept(kept, sorted, done + 1, entries)
+    }
+  } by {
+    first_is_least(entries, other.position, first_of(entries, item.position))
+    first_is_least(entries, first_of(entries, item.position), other.position)
+    first_is_least(entries, item.position, other.position)
+  }
+
+  claim if every other in kept { not have_same_key(entries, other.position, item.position) } {
+    item.position == first_of(entries, item.position)
+      and is_kept(kept + [item], sorted, done + 1, entries)
+  }
+
+  unfold is_in_order(sorted, entries)
+  kept_in_order(kept, sorted, done, entries)
+  first = first_of(entries, item.position)
+  prove any other in sorted { other.position == first }
+  if sorted.find_where(other => other.position == first) is some(i) {
+    prove i <= done
+    prove i == done or kept.has(sorted[i])
+  }
+}
+
+proof fn kept_all(kept: [Hashed], sorted: [Hashed], entries: [Entry]) {
+  require is_in_order(sorted, entries), is_kept(kept, sorted, sorted.size, entries)
+  claim has_each_key_once(kept, entries) and kept.size == count_keys(entries)
+  claim every item in kept { sorted.has(item) }
+
+  unfold is_in_order(sorted, entries)
+  kept_in_order(kept, sorted, sorted.size, entries)
+  prove every at in 0..entries.size {
+    any item in kept { have_same_key(entries, item.position, at) }
+  } by {
+    first = first_of(entries, at)
+    prove any item in sorted { item.position == first }
+    if sorted.find_where(item => item.position == first) is some(i) { prove kept.has(sorted[i]) }
+  }
+
+  prove every later in 0..kept.size {
+    every k in 0..later {
+      not have_same_key(entries, kept[k].position, kept[later].position)
+    }
+  } by {
+    first_is_least(entries, kept[later].position, kept[k].position)
+  }
+}
+
+// Whether an entry's value differs from that of its key's first entry.
+spec fn contradicts(entries: [Entry], at: Int) -> Bool {
+  0 <= at < entries.size and entries[first_of(entries, at)].value != entries[at].value
+}
+
+spec fn is_earliest_so_far(
+  earliest: Conflict?,
+  sorted: [Hashed],
+  done: Int,
+  entries: [Entry],
+) -> Bool {
+  0 <= done <= sorted.size
+    and if earliest is some(found) {
+      contradicts(entries, found.second)
+        and found.first == first_of(entries, found.second)
+        and every i in 0..done {
+          if contradicts(entries, sorted[i].position) { found.second <= sorted[i].position }
+        }
+    } else {
+      every i in 0..done { not contradicts(entries, sorted[i].position) }
+    }
+}
+
+proof fn notes_next(
+  before: Conflict?,
+  after: Conflict?,
+  sorted: [Hashed],
+  done: Int,
+  entries: [Entry],
+) {
+  require is_earliest_so_far(before, sorted, done, entries), done < sorted.size
+
+  spec at = sorted[done].position
+
+  require if contradicts(entries, at) and (before is not some(other) or at < other.second) {
+    after is some(found) and found.first == first_of(entries, at) and found.second == at
+  } else {
+    after == before
+  }
+
+  claim is_earliest_so_far(after, sorted, done + 1, entries)
+}
+
+// If two entries conflict, one of them differs from their key's first entry.
+proof fn one_contradicts(entries: [Entry], a: Int, b: Int) {
+  claim if is_conflict(entries, a, b) { contradicts(entries, a) or contradicts(entries, b) }
+
+  if is_conflict(entries, a, b) {
+    first_is_least(entries, first_of(entries, a), first_of(entries, b))
+    first_is_least(entries, first_of(entries, b), first_of(entries, a))
+  }
+}
+
+proof fn noted_all(earliest: Conflict?, sorted: [Hashed], entries: [Entry]) {
+  require is_in_order(sorted, entries), is_earliest_so_far(earliest, sorted, sorted.size, entries)
+  claim (earliest is not none) == has_conflict(entries)
+  claim if earliest is some(found) { is_earliest_conflict(entries, found.first, found.second) }
+
+  unfold is_in_order(sorted, entries)
+  end = if earliest is some(found) { found.second } else { entries.size }
+  prove every at in 0..end { not contradicts(entries, at) } by {
+    prove any item in sorted { item.position == at }
+  }
+
+  prove every b in 0..end {
+    every a in 0..end { not is_conflict(entries, a, b) }
+  } by {
+    one_contradicts(entries, a, b)
+  }
+
+  prove if earliest is some(found) { is_conflict(entries, found.first, found.second) }
+}
