@@ -27,25 +27,30 @@ pub fn Layout.of(segment_size: u32, window_count: u32) -> Layout? {
   if is_possible(segment_size, window_count) { Layout { segment_size, window_count } } else { none }
 }
 
-// These curves were fitted to trials from 2 keys to 10 million. They leave enough spare cells that
-// fewer than one seed in ten stalls. A saved table holds its layout, so they're free to change.
+// The curves here were fitted to trials from 2 keys to 10 million. They leave enough spare cells
+// that fewer than one seed in ten stalls. A saved table holds its layout, so they're free to
+// change.
 pub fn Layout.for_keys(key_count: KeyCount) -> Layout {
+  claim never panics
+  claim terminates
+
   keys = F64(key_count)
-  if key_count < min_keys_for_windows {
-    return Layout {
-      segment_size: round_up((1.222 * keys + 2.0 * keys.sqrt() + 16.0) / 3.0),
-      window_count: 1,
-    }
-  }
+  if key_count >= min_keys_for_windows and with_windows(keys) is some(layout) { return layout }
 
+  // One window works for any number of keys, though a large table would be a tenth larger.
+  segment_size = round_up((1.222 * keys + 2.0 * keys.sqrt() + 16.0) / 3.0) else never
+  Layout { segment_size, window_count: 1 }
+}
+
+// Returns none if the curves give an impossible layout. Tests find that they never do, but the
+// prover can't follow `pow`.
+fn with_windows(keys: F64) -> Layout? {
   cells = keys * (1.1 + 3.2 * keys.pow(-0.325))
-  segments = round_up(cells / (3.0 * keys.pow(0.576)))
-  Layout { segment_size: round_up(cells / F64(segments)), window_count: segments - 2 }
+  segments = try round_up(cells / (3.0 * keys.pow(0.576)))
+  Layout.of(try round_up(cells / F64(segments)), try segments.checked_sub(2))
 }
 
-fn round_up(number: F64) -> u32 {
-  u32(number.ceil().to_int() else panic("a layout's sizes are finite"))
-}
+fn round_up(number: F64) -> u32? { u32.of(try number.ceil().to_int()) }
 
 pub fn Layout.cell_count(self) -> CellCount { (Int(@window_count) + 2) * @segment_size }
 

@@ -5,6 +5,12 @@ test "any number of keys gets more cells than keys, but not many more" (key_coun
   expect key_count < cell_count <= key_count * 13 / 10 + 32
 }
 
+test "a table has windows exactly when it has enough keys for them" (key_count: KeyCount) {
+  for count in [key_count, 19_999, 20_000, max_keys - key_count] {
+    expect (Layout.for_keys(count).window_count > 1) == (count >= 20_000)
+  }
+}
+
 test "large tables have under 1.12 cells for each key" {
   key_count = each(10_000_000, max_keys)
   expect Layout.for_keys(key_count).cell_count() < key_count * 112 / 100
