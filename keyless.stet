@@ -11,11 +11,11 @@
 
 pub module
 
-part saving
+part saving, proofs/building
 
 import splitmix
 import ./cells { Cells, Width, packed_size }
-import ./keys
+import ./keys { Hashed }
 import ./layout { Layout, max_keys }
 import ./peeling { Equation }
 
@@ -58,6 +58,8 @@ BuildError is Shown {
 // in ten stalls, so eight different ones are plenty. An entry may be repeated, and counts once.
 pub fn build(entries: [Entry], seeds: [u64], fingerprint_bits: FingerprintBits = 0) -> Table
     fails BuildError {
+  claim never panics
+  claim terminates
   claim if succeeds {
     every entry in entries { result.get(entry.key) == entry.value }
   }
@@ -82,16 +84,14 @@ pub fn build(entries: [Entry], seeds: [u64], fingerprint_bits: FingerprintBits =
       fail :conflict(found)
     }
 
-    equations = hashed.map(item => Equation {
-      hash: item.hash,
-      word: u64(codes[item.position]) ^ fingerprint(item.hash),
-    })
-
+    equations = equations_for(hashed, codes)
     layout = Layout.for_keys(equations.size)
     cells = peeling.solve(equations, layout, width) else continue
     built = Table { seed, key_count: equations.size, values, layout, cells }
+    proof every_key_is_right(built, entries, codes, hashed, equations)
 
-    // Once the keys are gone, nothing could notice a wrong answer, so each is looked up now.
+    // This is proved never to panic. It's a last defense against a fault in the machine, since
+    // nothing could notice a wrong answer once the keys are gone.
     if not entries.all(entry => built.get(entry.key) == entry.value) {
       panic("peeling finished, but a key doesn't return its value")
     }
@@ -108,11 +108,18 @@ pub fn Table.get(self, key: [u8]) -> Int? {
   claim never panics
   claim never allocates
   claim if result is some(value) { @values.has(value) }
+  claim result == @value_for(keys.hash(key, @seed))
 
   hash = keys.hash(key, @seed)
   [a, b, c] = @layout.cells_of(hash)
   code = @cells.get(a) ^ @cells.get(b) ^ @cells.get(c) ^ @cells.truncate(fingerprint(hash))
   @values.get(Int(code))
+}
+
+spec fn Table.value_for(self, hash: u64) -> Int? {
+  [a, b, c] = @layout.cells_of(hash)
+  code = @cells.cell(a) ^ @cells.cell(b) ^ @cells.cell(c) ^ @cells.truncate(fingerprint(hash))
+  if code < @values.size { @values[code] } else { none }
 }
 
 // Estimates the chance, from 0 to 1, that `get` returns a value for an unknown key. It doesn't hold
@@ -127,15 +134,33 @@ pub fn Table.false_accept_chance(self) -> F64 {
 // The layout mixes the hash too. The offset keeps a fingerprint independent of its key's cells.
 fn fingerprint(hash: u64) -> u64 { splitmix.mix(hash +% splitmix.increment) }
 
+fn equations_for(hashed: [Hashed], codes: [u32]) -> List<Equation> {
+  proved require every item in hashed { item.position < codes.size }
+  claim are_equations_for(result, hashed, codes)
+
+  hashed.map(item => Equation {
+    hash: item.hash,
+    word: u64(codes[item.position]) ^ fingerprint(item.hash),
+  })
+}
+
 // Returns the distinct values in the order that they first appear, and each entry's code.
 fn assign_codes(entries: [Entry]) -> (List<Int>, List<u32>) {
+  proved require entries.size <= max_keys
+  claim result.0.size <= entries.size and are_codes(result.1, result.0, entries)
   claim every value in result.0 {
     any entry in entries { entry.value == value }
   }
 
   var code_of = Map<Int, u32>(), codes = List<u32>()
   codes.reserve(entries.size)
-  for entry in entries {
+  for at, entry in entries {
+    invariant code_of.size <= at and codes.size == at
+    invariant every code, pair in code_of.entry_list() { pair.value == code }
+    invariant every i in 0..at {
+      codes[i] < code_of.size and code_of.entry_list()[codes[i]].key == entries[i].value
+    }
+
     codes.push(code_of.get_or_insert(entry.value, u32(code_of.size)))
   }
 
@@ -144,5 +169,8 @@ fn assign_codes(entries: [Entry]) -> (List<Int>, List<u32>) {
 
 // The fewest bits that give each value a code of its own.
 fn code_width(value_count: KeyCount) -> Int {
+  claim 0 <= result <= 31 and value_count <= 1 << result
+  claim result == 0 or value_count > 1 << (result - 1)
+
   if value_count == 0 { 0 } else { u64(value_count - 1).bit_width() }
 }

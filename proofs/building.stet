@@ -1,0 +1,60 @@
+// Why solving the equations of the distinct keys gives the right table for all of the entries.
+
+part of keyless
+
+// Each entry's code is the position of its value.
+spec fn are_codes(codes: [u32], values: [Int], entries: [Entry]) -> Bool {
+  codes.size == entries.size and every i in 0..entries.size {
+    codes[i] < values.size and values[codes[i]] == entries[i].value
+  }
+}
+
+spec fn are_equations_for(equations: [Equation], hashed: [Hashed], codes: [u32]) -> Bool {
+  equations.size == hashed.size and every k in 0..hashed.size {
+    hashed[k].position < codes.size
+      and equations[k].hash == hashed[k].hash
+      and equations[k].word == u64(codes[hashed[k].position]) ^ fingerprint(hashed[k].hash)
+  }
+}
+
+spec fn are_hashes(hashed: [Hashed], entries: [Entry], seed: u64) -> Bool {
+  keys.has_each_key_once(hashed, entries)
+    and every item in hashed { item.hash == keys.hash(entries[item.position].key, seed) }
+}
+
+proof fn fingerprint_cancels(code: u64, print: u64, width: Width) {
+  spec mask = (u64(1) << width) - 1
+  claim if code < u64(1) << width { ((code ^ print) & mask) ^ (print & mask) == code } by bits
+}
+
+proof fn code_is_read(built: Table, equation: Equation, code: u32) {
+  require peeling.is_solved(equation, built.cells, built.layout)
+  require equation.word == u64(code) ^ fingerprint(equation.hash)
+  require code < built.values.size <= 1 << built.cells.width
+  claim built.value_for(equation.hash) == built.values[code]
+
+  unfold peeling.is_solved(equation, built.cells, built.layout)
+  fingerprint_cancels(code, fingerprint(equation.hash), built.cells.width)
+}
+
+proof fn every_key_is_right(
+  built: Table,
+  entries: [Entry],
+  codes: [u32],
+  hashed: [Hashed],
+  equations: [Equation],
+) {
+  require not keys.has_conflict(entries), are_codes(codes, built.values, entries)
+  require are_hashes(hashed, entries, built.seed), are_equations_for(equations, hashed, codes)
+  require every equation in equations { peeling.is_solved(equation, built.cells, built.layout) }
+  require built.values.size <= 1 << built.cells.width
+  claim every at in 0..entries.size {
+    built.value_for(keys.hash(entries[at].key, built.seed)) == entries[at].value
+  } by {
+    prove any item in hashed { keys.have_same_key(entries, item.position, at) }
+    if hashed.find_where(item => keys.have_same_key(entries, item.position, at)) is some(k) {
+      code_is_read(built, equations[k], codes[hashed[k].position])
+      prove not keys.is_conflict(entries, hashed[k].position, at)
+    }
+  }
+}
