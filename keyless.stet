@@ -71,21 +71,43 @@ pub fn build(entries: [Entry], seeds: [u64], fingerprint_bits: FingerprintBits =
     }
   }
 
-  claim if succeeds { seeds.has(result.seed) }
-  claim if fails :conflict(found) { keys.is_conflict(entries, found.first, found.second) }
+  // Each outcome has its own condition. Between them, they cover every call.
+  spec is_tried = seeds.size > 0 and entries.size <= max_keys
+  spec is_peeled = is_tried and not keys.has_conflict(entries)
+
+  claim (fails :no_seeds) == (seeds.size == 0)
+  claim (fails :too_many_entries) == (seeds.size > 0 and entries.size > max_keys)
+  claim (fails :conflict(_)) == (is_tried and keys.has_conflict(entries))
+  claim if fails :conflict(found) {
+    keys.is_earliest_conflict(entries, found.first, found.second)
+  }
+
+  claim (fails :every_seed_stalled) == (is_peeled and every seed in seeds { stalls(entries, seed) })
+
+  // The seed that's used is the first that doesn't stall.
+  claim if succeeds { seeds.has(result.seed) and not stalls(entries, result.seed) }
+  claim if succeeds {
+    any at in 0..seeds.size {
+      seeds[at] == result.seed and every earlier in 0..at { stalls(entries, seeds[earlier]) }
+    }
+  }
 
   if seeds.is_empty() { fail :no_seeds }
   if entries.size > max_keys { fail :too_many_entries }
 
   (values, codes) = assign_codes(entries)
   width = code_width(values.size) + fingerprint_bits
-  for seed in seeds {
+  for tried, seed in seeds {
+    invariant tried == 0 or not keys.has_conflict(entries)
+    invariant every earlier in 0..tried { stalls(entries, seeds[earlier]) }
+
     hashed = keys.without_repeats(entries, key => keys.hash(key, seed)) catch found {
       fail :conflict(found)
     }
 
     equations = equations_for(hashed, codes)
     layout = Layout.for_keys(equations.size)
+    proof same_knots(entries, seed, hashed, equations, layout)
     cells = peeling.solve(equations, layout, width) else continue
     built = Table { seed, key_count: equations.size, values, layout, cells }
     proof every_key_is_right(built, entries, codes, hashed, equations)
@@ -100,6 +122,28 @@ pub fn build(entries: [Entry], seeds: [u64], fingerprint_bits: FingerprintBits =
   }
 
   fail :every_seed_stalled
+}
+
+// Peeling stalls if there's a knot: some keys, of which none has a cell that the others don't use.
+spec fn stalls(entries: [Entry], seed: u64) -> Bool {
+  opaque
+  key_count = keys.count_keys(entries)
+  0 <= key_count <= max_keys
+    and any knot: List<Int> { is_knot(knot, entries, seed, Layout.for_keys(key_count)) }
+}
+
+// The knot is given by the positions of its keys' entries.
+spec fn is_knot(knot: [Int], entries: [Entry], seed: u64, layout: Layout) -> Bool {
+  knot.size > 0 and (every at in knot { 0 <= at < entries.size }) and every at in knot {
+    every cell: Int {
+      if layout.points_to(keys.hash(entries[at].key, seed), cell) {
+        any other in knot {
+          entries[other].key != entries[at].key
+            and layout.points_to(keys.hash(entries[other].key, seed), cell)
+        }
+      }
+    }
+  }
 }
 
 // Returns the value of a key that the table was built with. For any other key it returns either

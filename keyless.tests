@@ -46,7 +46,7 @@ test "a table of no keys accepts nothing" (key: List<u8>, bits: FingerprintBits)
   expect built.get(key) is none and built.false_accept_chance() == 0.0
 }
 
-fn stalls(names: [Text], seed: u64) -> Bool {
+fn plain_stalls(names: [Text], seed: u64) -> Bool {
   layout = Layout.for_keys(names.size)
   not plain.can_peel(names.map(name => layout.cells_of(keys.hash(name, seed))))
 }
@@ -55,7 +55,7 @@ test "it uses the first seed that doesn't stall, and fails if they all do" {
   names = numbered("name", 30)
   entries = entries_of(names, 5)
   seeds = List.filled_by(200, i => u64(i))
-  bad = seeds.filter(seed => stalls(names, seed))
+  bad = seeds.filter(seed => plain_stalls(names, seed))
   good = seeds.filter(seed => not bad.has(seed))
   expect bad.size >= 2
 
@@ -81,7 +81,7 @@ test "a key with two values is refused, and the failure says where" {
 
 test "a conflict is reported even if the only seed would stall" {
   names = numbered("name", 30)
-  bad = List.filled_by(200, i => u64(i)).filter(seed => stalls(names, seed))
+  bad = List.filled_by(200, i => u64(i)).filter(seed => plain_stalls(names, seed))
   entries = entries_of(names, 3) + [Entry { key: "name 0", value: 1 }]
   expect build(entries, bad[..1]) fails :conflict(Conflict { first: 0, second: 30 })
 }

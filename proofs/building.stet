@@ -58,3 +58,82 @@ proof fn every_key_is_right(
     }
   }
 }
+
+// The equations stand for the distinct keys, so the keys have a knot exactly when they do.
+proof fn same_knots(
+  entries: [Entry],
+  seed: u64,
+  hashed: [Hashed],
+  equations: [Equation],
+  layout: Layout,
+) {
+  require entries.size <= max_keys, hashed.size <= max_keys, hashed.size == keys.count_keys(entries)
+  require layout == Layout.for_keys(hashed.size), stand_for(equations, hashed, entries, seed)
+  claim stalls(entries, seed) == peeling.has_knot(equations, layout)
+
+  unfold stalls(entries, seed)
+  unfold peeling.has_knot(equations, layout)
+  prove every knot: List<Int> {
+    if peeling.is_knot(knot, equations, layout) { stalls(entries, seed) }
+  } by {
+    of_keys = knot.map(k => position_of(hashed, k))
+    knot_of_keys(knot, of_keys, entries, seed, hashed, equations, layout)
+  }
+
+  prove every knot: List<Int> {
+    if is_knot(knot, entries, seed, layout) { peeling.has_knot(equations, layout) }
+  } by {
+    of_equations = knot.map(at => equation_of(hashed, entries, at))
+    knot_of_equations(knot, of_equations, entries, seed, hashed, equations, layout)
+  }
+}
+
+spec fn stand_for(equations: [Equation], hashed: [Hashed], entries: [Entry], seed: u64) -> Bool {
+  are_hashes(hashed, entries, seed)
+    and equations.size == hashed.size
+    and every k in 0..hashed.size { equations[k].hash == hashed[k].hash }
+}
+
+spec fn position_of(hashed: [Hashed], k: Int) -> Int {
+  if 0 <= k < hashed.size { hashed[k].position } else { 0 }
+}
+
+spec fn equation_of(hashed: [Hashed], entries: [Entry], at: Int) -> Int {
+  opaque
+
+  claim if keys.has_each_key_once(hashed, entries) and 0 <= at < entries.size {
+    0 <= result < hashed.size and keys.have_same_key(entries, hashed[result].position, at)
+  }
+
+  hashed.find_where(item => keys.have_same_key(entries, item.position, at)) else 0
+}
+
+proof fn knot_of_keys(
+  knot: [Int],
+  of_keys: [Int],
+  entries: [Entry],
+  seed: u64,
+  hashed: [Hashed],
+  equations: [Equation],
+  layout: Layout,
+) {
+  require stand_for(equations, hashed, entries, seed), peeling.is_knot(knot, equations, layout)
+  require of_keys.size == knot.size,
+    every i in 0..knot.size { of_keys[i] == position_of(hashed, knot[i]) }
+  claim is_knot(of_keys, entries, seed, layout)
+}
+
+proof fn knot_of_equations(
+  knot: [Int],
+  of_equations: [Int],
+  entries: [Entry],
+  seed: u64,
+  hashed: [Hashed],
+  equations: [Equation],
+  layout: Layout,
+) {
+  require stand_for(equations, hashed, entries, seed), is_knot(knot, entries, seed, layout)
+  require of_equations.size == knot.size,
+    every i in 0..knot.size { of_equations[i] == equation_of(hashed, entries, knot[i]) }
+  claim peeling.is_knot(of_equations, equations, layout)
+}
