@@ -39,6 +39,8 @@ pub type Table {
   layout: Layout,
   cells: Cells,
 } where cells.count == layout.cell_count()
+  // `from_bytes` asks for these, so no table can be saved that it would refuse.
+  claim @values.size <= @key_count and code_width(@values.size) <= @cells.width
 
 pub type BuildError = conflict(Conflict) | no_seeds | every_seed_stalled | too_many_entries
 
@@ -69,6 +71,14 @@ pub fn build(entries: [Entry], seeds: [u64], fingerprint_bits: FingerprintBits =
     every value in result.values {
       any entry in entries { entry.value == value }
     }
+  }
+
+  // The size depends only on the numbers of distinct keys and values, and on the fingerprint bits.
+  claim if succeeds {
+    result.key_count == keys.count_keys(entries)
+      and result.layout == Layout.for_keys(result.key_count)
+      and has_no_repeats(result.values)
+      and result.cells.width == code_width(result.values.size) + fingerprint_bits
   }
 
   // Each outcome has its own condition. Between them, they cover every call.
@@ -109,6 +119,7 @@ pub fn build(entries: [Entry], seeds: [u64], fingerprint_bits: FingerprintBits =
     layout = Layout.for_keys(equations.size)
     proof same_knots(entries, seed, hashed, equations, layout)
     cells = peeling.solve(equations, layout, width) else continue
+    proof no_more_values_than_keys(values, entries, hashed)
     built = Table { seed, key_count: equations.size, values, layout, cells }
     proof every_key_is_right(built, entries, codes, hashed, equations)
 
@@ -192,6 +203,7 @@ fn equations_for(hashed: [Hashed], codes: [u32]) -> List<Equation> {
 fn assign_codes(entries: [Entry]) -> (List<Int>, List<u32>) {
   proved require entries.size <= max_keys
   claim result.0.size <= entries.size and are_codes(result.1, result.0, entries)
+  claim has_no_repeats(result.0)
   claim every value in result.0 {
     any entry in entries { entry.value == value }
   }
@@ -209,6 +221,12 @@ fn assign_codes(entries: [Entry]) -> (List<Int>, List<u32>) {
   }
 
   (code_of.keys(), codes)
+}
+
+spec fn has_no_repeats(values: [Int]) -> Bool {
+  every later in 0..values.size {
+    every i in 0..later { values[i] != values[later] }
+  }
 }
 
 // The fewest bits that give each value a code of its own.

@@ -137,3 +137,30 @@ proof fn knot_of_equations(
     every i in 0..knot.size { of_equations[i] == equation_of(hashed, entries, knot[i]) }
   claim peeling.is_knot(of_equations, equations, layout)
 }
+
+// Each value belongs to some key, and no key has two.
+proof fn no_more_values_than_keys(values: [Int], entries: [Entry], hashed: [Hashed]) {
+  require not keys.has_conflict(entries),
+    keys.has_each_key_once(hashed, entries),
+    has_no_repeats(values)
+  require every value in values {
+    any entry in entries { entry.value == value }
+  }
+
+  claim values.size <= hashed.size
+
+  prove every value in values {
+    k = owner_of(hashed, entries, value)
+    0 <= k < hashed.size and entries[hashed[k].position].value == value
+  } by {
+    if entries.find_where(entry => entry.value == value) is some(at) {
+      prove not keys.is_conflict(entries, hashed[equation_of(hashed, entries, at)].position, at)
+    }
+  }
+
+  pigeonhole_in_range(values, value => owner_of(hashed, entries, value), 0, hashed.size)
+}
+
+spec fn owner_of(hashed: [Hashed], entries: [Entry], value: Int) -> Int {
+  equation_of(hashed, entries, entries.find_where(entry => entry.value == value) else 0)
+}
