@@ -49,7 +49,8 @@ pub fn Table.byte_size(self) -> Int {
 pub fn Table.bits_per_key(self) -> F64 { 8.0 * F64(@byte_size()) / F64(@key_count) }
 
 pub fn Table.to_bytes(self) -> List<u8> {
-  claim result.size == @byte_size()
+  claim never panics
+  claim result.size == @byte_size() and @is_saved_as(result)
 
   var bytes = List<u8>()
   bytes.reserve(@byte_size())
@@ -60,9 +61,19 @@ pub fn Table.to_bytes(self) -> List<u8> {
   bytes.put_le32(u32(@values.size))
   bytes.put_le32(@layout.segment_size)
   bytes.put_le32(@layout.window_count)
-  for value in @values { bytes.put_le64(u64.wrap(value)) }
+  spec header = bytes
+  prove @is_header(header)
+  for at, value in @values {
+    invariant bytes.size == header_size + at * value_size and bytes[..header_size] == header
+    invariant has_values(bytes, @values[..at])
+
+    bytes.put_le64(u64.wrap(value))
+  }
+
   bytes.extend(@cells.packed())
+  spec body = bytes
   bytes.put_le32(crc.crc32(0, bytes))
+  prove bytes[..bytes.size - checksum_size] == body and bytes[..header_size] == header
   bytes
 }
 
@@ -72,6 +83,12 @@ pub fn Table.from_bytes(take bytes: List<u8>) -> Table fails LoadError {
   claim never panics
   claim terminates
   claim if succeeds { result.byte_size() == old bytes.size }
+
+  // It accepts exactly the bytes that some table is saved as, and returns that table.
+  claim if succeeds { result.is_saved_as(old bytes) }
+  claim every saved: Table {
+    if saved.is_saved_as(old bytes) { succeeds and result == saved }
+  }
 
   if not bytes.starts_with(magic) { fail :not_a_table }
   version = bytes.get(4) else fail :damaged
@@ -99,5 +116,34 @@ pub fn Table.from_bytes(take bytes: List<u8>) -> Table fails LoadError {
     values,
     layout,
     cells: Cells.from_packed(layout.cell_count(), width, bytes),
+  }
+}
+
+// The format at the top of this file.
+spec fn Table.is_saved_as(self, bytes: [u8]) -> Bool {
+  cells_start = header_size + @values.size * value_size
+  end = bytes.size - checksum_size
+  end == cells_start + packed_size(@cells.count, @cells.width)
+    and @is_header(bytes)
+    and has_values(bytes, @values)
+    and bytes[cells_start..end] == @cells.packed()
+    and bytes.load_le32(end) == crc.crc32(0, bytes[..end])
+}
+
+spec fn Table.is_header(self, bytes: [u8]) -> Bool {
+  bytes.size >= header_size
+    and bytes[..4] == magic.bytes
+    and bytes[4] == format_version
+    and bytes[5] == @cells.width
+    and bytes.load_le64(6) == @seed
+    and bytes.load_le32(14) == @key_count
+    and bytes.load_le32(18) == @values.size
+    and bytes.load_le32(22) == @layout.segment_size
+    and bytes.load_le32(26) == @layout.window_count
+}
+
+spec fn has_values(bytes: [u8], values: [Int]) -> Bool {
+  bytes.size >= header_size + values.size * value_size and every code in 0..values.size {
+    Int.wrap(bytes.load_le64(header_size + code * value_size)) == values[code]
   }
 }
