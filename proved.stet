@@ -1,5 +1,6 @@
 // Laws about the package's calls. This file is only here for its proofs.
 
+import crc
 import ./keyless { Entry, FingerprintBits, Table }
 
 // No table is ever built from entries that give one key two values.
@@ -27,4 +28,33 @@ pub fn load_resized(original: Table, bytes: [u8]) -> Table {
   }
 
   Table.from_bytes(copy bytes)
+}
+
+// A saved table in which any one byte has changed is refused.
+pub fn load_changed(original: Table, at: Size, byte: u8) -> Table {
+  require at < original.byte_size()
+  claim fails == (byte != original.to_bytes()[at])
+
+  var bytes = original.to_bytes()
+  spec saved = bytes
+  spec end = saved.size - 4
+  bytes[at] = byte
+  proof if at < end {
+    crc.crc32_shows_change(0, saved[..end], at, byte)
+    prove bytes[..end] == saved[..end].with_item_at(at, byte)
+  } else {
+    prove bytes[..end] == saved[..end]
+  }
+
+  Table.from_bytes(bytes)
+}
+
+// A device that has only the saved bytes gets each key's own value.
+pub fn on_device(entries: [Entry], seeds: [u64], bits: FingerprintBits, at: Size) -> Int? {
+  require at < entries.size
+  claim if succeeds { result == entries[at].value }
+
+  saved = keyless.build(entries, seeds, bits).to_bytes()
+  loaded = Table.from_bytes(saved) catch _ { return none }
+  loaded.get(entries[at].key)
 }
