@@ -53,7 +53,6 @@ pub inline fn Cells.xor(edit self, index: Size, bits: u64) {
 
   spec before = @bytes
   flips = @truncate(bits)
-  proof truncated_bits(bits, @width)
   flip_bits(edit @bytes, index * @width, flips)
   proof {
     padding_is_kept(before, @bytes, @count, @width, index, flips)

@@ -41,20 +41,17 @@ pub fn without_repeats(entries: [Entry], hash_of: fn([u8]) -> u64) -> List<Hashe
   spec sorted = hashed
   var kept = 0, earliest: Conflict? = none
   for i in 0..hashed.size {
-    invariant 0 <= kept <= i and hashed.size == sorted.size
     invariant every ahead in i..sorted.size { hashed[ahead] == sorted[ahead] }
+
+    // Of the items so far, it has kept each key's first, and noted the earliest conflict.
     invariant is_kept(hashed[..kept], sorted, i, entries)
     invariant is_earliest_so_far(earliest, sorted, i, entries)
 
     item = hashed[i]
-    spec before = hashed[..kept]
-    spec was_earliest = earliest
-    proof looks_up_next(before, sorted, i, entries)
+    proof looks_up_next(hashed[..kept], sorted, i, entries)
     first = find_key(hashed[..kept], item, entries) else {
       hashed[kept] = item
       kept += 1
-      prove hashed[..kept] == before + [item]
-      proof notes_next(earliest, earliest, sorted, i, entries)
       continue
     }
 
@@ -62,8 +59,6 @@ pub fn without_repeats(entries: [Entry], hash_of: fn([u8]) -> u64) -> List<Hashe
     if entries[first].value != entries[item.position].value and is_earliest {
       earliest = Conflict { first, second: item.position }
     }
-
-    proof notes_next(was_earliest, earliest, sorted, i, entries)
   }
 
   proof {
@@ -87,12 +82,7 @@ fn sorted_by_hash(entries: [Entry], hash_of: fn([u8]) -> u64) -> List<Hashed> {
     List.filled_by(entries.size, i => Hashed { hash: hash_of(entries[i].key), position: u32(i) })
 
   // The sort is stable, so a key's first entry comes before its repeats.
-  spec unsorted = hashed
   hashed.sort_by_int(item => signed(item.hash))
-  prove every item in hashed {
-    item.position < entries.size and item == unsorted[item.position]
-  }
-
   prove every later in 0..hashed.size {
     every i in 0..later {
       hashed[i].hash < hashed[later].hash
@@ -100,7 +90,6 @@ fn sorted_by_hash(entries: [Entry], hash_of: fn([u8]) -> u64) -> List<Hashed> {
     }
   }
 
-  proof sorting_puts_in_order(unsorted, hashed, entries)
   hashed
 }
 
@@ -122,11 +111,7 @@ fn find_key(kept: [Hashed], item: Hashed, entries: [Entry]) -> u32? {
     none => every other in kept { not have_same_key(entries, other.position, item.position) }
   }
 
-  for at, other in reverse kept {
-    invariant every k in at..kept.size {
-      not have_same_key(entries, kept[k].position, item.position)
-    }
-
+  for other in reverse kept {
     if other.hash != item.hash { break }
     if entries[other.position].key == entries[item.position].key { return other.position }
   }

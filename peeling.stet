@@ -38,7 +38,7 @@ pub spec fn is_solved(equation: Equation, cells: Cells, layout: Layout) -> Bool 
 }
 
 // A knot is some of the equations, given by their positions, of which none has a cell that the rest
-// don't use. Peeling can't remove the first of them, in whatever order it goes.
+// don't use. Peeling can't remove any of them, in whatever order it goes.
 pub spec fn is_knot(knot: [Int], equations: [Equation], layout: Layout) -> Bool {
   knot.size > 0 and (every at in knot { 0 <= at < equations.size }) and every at in knot {
     every cell: Int {
@@ -62,18 +62,11 @@ fn users_of(equations: [Equation], layout: Layout) -> List<Users> {
 
   var users = List.filled(layout.cell_count(), Users {})
   for at, equation in equations {
-    invariant users.size == layout.cell_count()
     invariant every cell in 0..users.size {
       is_tally(users[cell], tally(equations, layout, [], cell, at))
     }
 
-    spec before = users
     add_user(edit users, layout, equation)
-    prove every cell in 0..users.size {
-      is_tally(users[cell], tally(equations, layout, [], cell, at + 1))
-    } by {
-      unfold tally(equations, layout, [], cell, at + 1)
-    }
   }
 
   users
@@ -84,7 +77,6 @@ inline fn add_user(edit users: [Users], layout: Layout, equation: Equation) {
   proved require every cell in 0..users.size { users[cell].count < max_keys }
   claim is_changed(old users, users, layout, equation, 1)
 
-  proof points_to_its_cells(layout, equation.hash)
   for cell in layout.cells_of(equation.hash) {
     users[cell].count += 1
     users[cell].toggle(equation)
@@ -105,9 +97,10 @@ fn peel(edit users: [Users], layout: Layout, equations: ProofOnly<List<Equation>
 
   // The positions of the equations that have been peeled, in order.
   spec var taken: List<Int> = []
-  proof starts_peeling(users, equations, layout)
   for swept in 0..users.size {
     invariant pending.size == 0 and is_progress(users, peeled, equations, layout, taken)
+
+    // Nothing behind the sweep can be peeled, so at the end, whatever is left is a knot.
     invariant every passed in 0..swept { users[passed].count != 1 }
 
     if users[swept].count != 1 { continue }
@@ -117,7 +110,6 @@ fn peel(edit users: [Users], layout: Layout, equations: ProofOnly<List<Equation>
       invariant every waiting in pending { waiting <= swept }
       invariant users[swept].count <= 1
       invariant every passed in 0..=swept { users[passed].count != 1 or pending.has(u32(passed)) }
-      invariant pending.size <= 1 + 3 * peeled.size
 
       spec left = equations.size - peeled.size
 
@@ -170,7 +162,6 @@ inline fn remove_user(
     if layout.points_to(equation.hash, cell) and users[cell].count == 1 { pending.has(u32(cell)) }
   }
 
-  proof points_to_its_cells(layout, equation.hash)
   for cell in layout.cells_of(equation.hash) {
     users[cell].count -= 1
     users[cell].toggle(equation)
@@ -189,7 +180,6 @@ fn fill(peeled: [u32], users: [Users], layout: Layout, width: Width) -> Cells {
   // No equation that was peeled later uses this cell, so setting it spoils none that's been solved.
   var cells = Cells.zeroed(layout.cell_count(), width)
   for at, cell in reverse peeled {
-    invariant cells.count == layout.cell_count() and cells.width == width
     invariant every later in at..peeled.size { is_solved(users[peeled[later]].sum, cells, layout) }
 
     spec before = cells

@@ -39,12 +39,7 @@ pub fn load_changed(original: Table, at: Size, byte: u8) -> Table {
   spec saved = bytes
   spec end = saved.size - 4
   bytes[at] = byte
-  proof if at < end {
-    crc.crc32_shows_change(0, saved[..end], at, byte)
-    prove bytes[..end] == saved[..end].with_item_at(at, byte)
-  } else {
-    prove bytes[..end] == saved[..end]
-  }
+  proof if at < end { crc.crc32_shows_change(0, saved[..end], at, byte) }
 
   Table.from_bytes(bytes)
 }

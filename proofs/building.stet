@@ -33,7 +33,6 @@ proof fn code_is_read(built: Table, equation: Equation, code: u32) {
   require code < built.values.size <= 1 << built.cells.width
   claim built.value_for(equation.hash) == built.values[code]
 
-  unfold peeling.is_solved(equation, built.cells, built.layout)
   fingerprint_cancels(code, fingerprint(equation.hash), built.cells.width)
 }
 
@@ -51,10 +50,8 @@ proof fn every_key_is_right(
   claim every at in 0..entries.size {
     built.value_for(keys.hash(entries[at].key, built.seed)) == entries[at].value
   } by {
-    prove any item in hashed { keys.have_same_key(entries, item.position, at) }
     if hashed.find_where(item => keys.have_same_key(entries, item.position, at)) is some(k) {
       code_is_read(built, equations[k], codes[hashed[k].position])
-      prove not keys.is_conflict(entries, hashed[k].position, at)
     }
   }
 }
@@ -71,8 +68,6 @@ proof fn same_knots(
   require layout == Layout.for_keys(hashed.size), stand_for(equations, hashed, entries, seed)
   claim stalls(entries, seed) == peeling.has_knot(equations, layout)
 
-  unfold stalls(entries, seed)
-  unfold peeling.has_knot(equations, layout)
   prove every knot: List<Int> {
     if peeling.is_knot(knot, equations, layout) { stalls(entries, seed) }
   } by {
@@ -148,15 +143,6 @@ proof fn no_more_values_than_keys(values: [Int], entries: [Entry], hashed: [Hash
   }
 
   claim values.size <= hashed.size
-
-  prove every value in values {
-    k = owner_of(hashed, entries, value)
-    0 <= k < hashed.size and entries[hashed[k].position].value == value
-  } by {
-    if entries.find_where(entry => entry.value == value) is some(at) {
-      prove not keys.is_conflict(entries, hashed[equation_of(hashed, entries, at)].position, at)
-    }
-  }
 
   pigeonhole_in_range(values, value => owner_of(hashed, entries, value), 0, hashed.size)
 }

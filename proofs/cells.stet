@@ -13,34 +13,12 @@ proof fn same_bits(a: u64, b: u64) {
   claim if every bit in 0..64 { has_bit(a, bit) == has_bit(b, bit) } { a == b } by bits
 }
 
-proof fn xor_bits(a: u64, b: u64) {
-  claim every bit in 0..64 { has_bit(a ^ b, bit) == (has_bit(a, bit) != has_bit(b, bit)) } by bits
-}
-
-proof fn truncated_bits(number: u64, width: Width) {
-  claim every bit in 0..64 {
-    has_bit(number & ((u64(1) << width) - 1), bit) == (bit < width and has_bit(number, bit))
-  } by bits
-}
-
 proof fn word_bit(bytes: [u8], at: Size, bit: Int) {
   require at + 8 <= bytes.size, 0 <= bit < 64
   claim has_bit(bytes.load_le64(at), bit) == is_set(bytes, 8 * at + bit)
 
   word = bytes.load_le64(at)
-  loaded_word_has_bytes(bytes, at)
   prove has_bit(word, bit) == has_bit(byte_of(word, bit / 8), bit % 8) by bits
-  unfold is_set(bytes, 8 * at + bit)
-}
-
-proof fn joined_bit(low: u64, high: u8, shift: Int, bit: Int) {
-  require 0 <= shift < 8, 0 <= bit < 64
-  claim has_bit((low >> shift) | (u64(high) <<% 1 <<% (63 - shift)), bit)
-    == if bit + shift < 64 {
-      has_bit(low, bit + shift)
-    } else {
-      has_bit(high, bit + shift - 64)
-    } by bits
 }
 
 proof fn loaded_bits(bytes: [u8], at: Size, shift: Int) {
@@ -48,12 +26,7 @@ proof fn loaded_bits(bytes: [u8], at: Size, shift: Int) {
 
   spec loaded = (bytes.load_le64(at) >> shift) | (u64(bytes[at + 8]) <<% 1 <<% (63 - shift))
   claim every bit in 0..64 { has_bit(loaded, bit) == is_set(bytes, 8 * at + shift + bit) } by {
-    joined_bit(bytes.load_le64(at), bytes[at + 8], shift, bit)
-    if bit + shift < 64 {
-      word_bit(bytes, at, bit + shift)
-    } else {
-      unfold is_set(bytes, 8 * at + shift + bit)
-    }
+    if bit + shift < 64 { word_bit(bytes, at, bit + shift) }
   }
 }
 
@@ -85,8 +58,6 @@ proof fn stored_bits(before: [u8], after: [u8], at: Size, shift: Int, flips: u64
       word_bit(after, at, offset)
       low_flip(before.load_le64(at), flips, shift, offset)
     } else {
-      unfold is_set(before, bit)
-      unfold is_set(after, bit)
       if 64 <= offset < 72 { high_flip(before[at + 8], flips, shift, offset - 64) }
     }
   }
@@ -99,7 +70,6 @@ proof fn truncated_load_is_cell(cells: Cells, index: Size, loaded: u64) {
 
   claim cells.truncate(loaded) == cells.cell(index)
 
-  truncated_bits(loaded, cells.width)
   same_bits(cells.truncate(loaded), cells.cell(index))
 }
 
@@ -113,7 +83,6 @@ proof fn cell_is_flipped(before: [u8], after: [u8], width: Width, index: Size, f
   claim number_at(after, index * width, width) == number_at(before, index * width, width) ^ flips
 
   was = number_at(before, index * width, width)
-  xor_bits(was, flips)
   same_bits(number_at(after, index * width, width), was ^ flips)
 }
 
@@ -129,13 +98,10 @@ proof fn other_cell_is_kept(
   claim other == index
     or number_at(after, other * width, width) == number_at(before, other * width, width)
 
-  if other == index { return }
-  prove other * width + width <= index * width or index * width + width <= other * width
-  same_bits(number_at(after, other * width, width), number_at(before, other * width, width))
-}
-
-proof fn same_byte(a: u8, b: u8) {
-  claim if every bit in 0..8 { has_bit(a, bit) == has_bit(b, bit) } { a == b } by bits
+  // Cells don't overlap, so none of this one's bits is flipped.
+  prove other == index
+    or other * width + width <= index * width
+    or index * width + width <= other * width
 }
 
 proof fn padding_is_kept(
@@ -149,13 +115,8 @@ proof fn padding_is_kept(
   require index < count, fits(flips, width), is_flipped(before, after, index * width, flips)
   require before.size == packed_size(count, width) + padding
   claim every at in packed_size(count, width)..before.size { after[at] == before[at] } by {
-    prove index * width + width <= count * width
     prove every bit in 0..8 { has_bit(after[at], bit) == has_bit(before[at], bit) } by {
       unfold is_set(after, 8 * at + bit)
-      unfold is_set(before, 8 * at + bit)
-      prove is_set(after, 8 * at + bit) == is_set(before, 8 * at + bit)
     }
-
-    same_byte(after[at], before[at])
   }
 }

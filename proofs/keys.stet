@@ -17,8 +17,6 @@ spec fn first_of(entries: [Entry], at: Int) -> Int {
 
 proof fn first_is_least(entries: [Entry], first: Int, other: Int) {
   claim if is_first(entries, first) and have_same_key(entries, first, other) { first <= other }
-
-  unfold is_first(entries, first)
 }
 
 // Each entry has one item. They're in order of their hashes, and a key's are in the order given.
@@ -40,46 +38,6 @@ spec fn comes_before(a: Hashed, b: Hashed, entries: [Entry]) -> Bool {
     and if have_same_key(entries, a.position, b.position) {
       a.hash == b.hash and a.position < b.position
     }
-}
-
-proof fn sorting_puts_in_order(unsorted: [Hashed], sorted: [Hashed], entries: [Entry]) {
-  require unsorted.size == entries.size,
-    sorted.size == entries.size,
-    is_permutation(sorted, unsorted)
-  require every at in 0..entries.size { unsorted[at].position == at }
-  require every a in sorted {
-    a.position < entries.size and every b in sorted {
-      if have_same_key(entries, a.position, b.position) { a.hash == b.hash }
-    }
-  }
-
-  require every later in 0..sorted.size {
-    every i in 0..later {
-      sorted[i].hash < sorted[later].hash
-        or (sorted[i].hash == sorted[later].hash and sorted[i].position < sorted[later].position)
-    }
-  }
-
-  claim is_in_order(sorted, entries)
-
-  prove every at in 0..entries.size {
-    any item in sorted { item.position == at }
-  } by {
-    prove sorted.has(unsorted[at])
-  }
-
-  counts_firsts(unsorted, entries, entries.size)
-  prove sorted.count(item => is_first(entries, item.position))
-    == unsorted.count(item => is_first(entries, item.position))
-  unfold is_in_order(sorted, entries)
-}
-
-proof fn counts_firsts(unsorted: [Hashed], entries: [Entry], end: Int) {
-  require 0 <= end <= unsorted.size, every at in 0..unsorted.size { unsorted[at].position == at }
-  claim unsorted[..end].count(item => is_first(entries, item.position))
-    == range_list(0, end).count(at => is_first(entries, at))
-
-  if end > 0 { counts_firsts(unsorted, entries, end - 1) }
 }
 
 // `kept` has the first entry of each key among the first `done` items, in the same order.
@@ -114,7 +72,6 @@ proof fn kept_in_order(kept: [Hashed], sorted: [Hashed], done: Int, entries: [En
     every k in 0..later { comes_before(kept[k], kept[later], entries) }
   }
 
-  unfold is_in_order(sorted, entries)
   if done > 0 {
     kept_in_order(
       sorted[..done - 1].filter(item => is_first(entries, item.position)),
@@ -203,52 +160,11 @@ spec fn is_earliest_so_far(
     }
 }
 
-proof fn notes_next(
-  before: Conflict?,
-  after: Conflict?,
-  sorted: [Hashed],
-  done: Int,
-  entries: [Entry],
-) {
-  require is_earliest_so_far(before, sorted, done, entries), done < sorted.size
-
-  spec at = sorted[done].position
-
-  require if contradicts(entries, at) and (before is not some(other) or at < other.second) {
-    after is some(found) and found.first == first_of(entries, at) and found.second == at
-  } else {
-    after == before
-  }
-
-  claim is_earliest_so_far(after, sorted, done + 1, entries)
-}
-
-// If two entries conflict, one of them differs from their key's first entry.
-proof fn one_contradicts(entries: [Entry], a: Int, b: Int) {
-  claim if is_conflict(entries, a, b) { contradicts(entries, a) or contradicts(entries, b) }
-
-  if is_conflict(entries, a, b) {
-    first_is_least(entries, first_of(entries, a), first_of(entries, b))
-    first_is_least(entries, first_of(entries, b), first_of(entries, a))
-  }
-}
-
 proof fn noted_all(earliest: Conflict?, sorted: [Hashed], entries: [Entry]) {
   require is_in_order(sorted, entries), is_earliest_so_far(earliest, sorted, sorted.size, entries)
   claim (earliest is not none) == has_conflict(entries)
   claim if earliest is some(found) { is_earliest_conflict(entries, found.first, found.second) }
 
-  unfold is_in_order(sorted, entries)
   end = if earliest is some(found) { found.second } else { entries.size }
-  prove every at in 0..end { not contradicts(entries, at) } by {
-    prove any item in sorted { item.position == at }
-  }
-
-  prove every b in 0..end {
-    every a in 0..end { not is_conflict(entries, a, b) }
-  } by {
-    one_contradicts(entries, a, b)
-  }
-
-  prove if earliest is some(found) { is_conflict(entries, found.first, found.second) }
+  prove every at in 0..end { not contradicts(entries, at) }
 }

@@ -115,13 +115,6 @@ spec fn is_progress(
     }
 }
 
-proof fn points_to_its_cells(layout: Layout, hash: u64) {
-  spec three = layout.cells_of(hash)
-  claim every cell: Int {
-    layout.points_to(hash, cell) == (cell == three[0] or cell == three[1] or cell == three[2])
-  }
-}
-
 // Peeling an equation takes it out of the tally of each cell that it uses.
 proof fn tally_without(
   equations: [Equation],
@@ -141,8 +134,6 @@ proof fn tally_without(
     after == before
   }
 
-  unfold tally(equations, layout, taken, cell, end)
-  unfold tally(equations, layout, taken + [at], cell, end)
   if end <= 0 { return }
   tally_without(equations, layout, taken, cell, at, end - 1)
   if 0 <= at < end <= equations.size {
@@ -161,18 +152,6 @@ proof fn count_without(taken: [Int], at: Int, end: Int) {
   claim count_left(taken + [at], end) == count_left(taken, end) - Int(at < end)
 
   if end > 0 { count_without(taken, at, end - 1) }
-}
-
-proof fn all_are_left(end: Int) {
-  require end >= 0
-  claim count_left([], end) == end
-}
-
-proof fn starts_peeling(users: [Users], equations: [Equation], layout: Layout) {
-  require is_tallied(users, equations, layout, [])
-  claim is_progress(users, [], equations, layout, [])
-
-  all_are_left(equations.size)
 }
 
 // A cell with one user holds that user's equation, and each of the equation's cells counts it.
@@ -197,7 +176,6 @@ proof fn can_be_peeled(
     tally_without(equations, layout, taken, other, at, equations.size)
   }
 
-  unfold is_progress(users, peeled, equations, layout, taken)
   tally_without(equations, layout, taken, cell, at, equations.size)
 }
 
@@ -221,7 +199,6 @@ proof fn peels_one(
   claim is_progress(after, peeled + [cell], equations, layout, taken + [at])
 
   can_be_peeled(before, peeled, equations, layout, taken, cell, at)
-  unfold is_progress(before, peeled, equations, layout, taken)
   prove every other in 0..after.size {
     total = tally(equations, layout, taken + [at], other, equations.size)
     after[other].count == total.count and (total.count == 0 or is_tally(after[other], total))
@@ -234,9 +211,7 @@ proof fn peels_one(
     not layout.points_to(equations[at].hash, peeled[k]) and after[peeled[k]] == before[peeled[k]]
   }
 
-  prove is_peeling_order(peeled + [cell], after, layout)
   count_without(taken, at, equations.size)
-  unfold is_progress(after, peeled + [cell], equations, layout, taken + [at])
 }
 
 proof fn ends_peeling(
@@ -250,12 +225,9 @@ proof fn ends_peeling(
   claim is_peeling_order(peeled, users, layout)
   claim if peeled.size >= equations.size { has_all(peeled, users, equations) }
 
-  unfold is_progress(users, peeled, equations, layout, taken)
   if peeled.size >= equations.size {
     prove every at in 0..equations.size {
       any cell in peeled { cell < users.size and users[cell].sum == equations[at] }
-    } by {
-      if taken.find(at) is some(k) { prove users[peeled[k]].sum == equations[at] }
     }
   }
 }
@@ -288,15 +260,12 @@ proof fn the_rest_are_a_knot(
       }
     }
   } by {
-    points_to_its_cells(layout, equations[at].hash)
     tally_without(equations, layout, taken, cell, at, equations.size)
     other = user_of(equations, layout, taken + [at], cell, equations.size)
-    prove is_user(equations, layout, taken + [at], cell, other)
     prove knot.has(other)
   }
 
   prove is_knot(knot, equations, layout)
-  unfold has_knot(equations, layout)
 }
 
 proof fn no_knot_is_peeled(
@@ -309,15 +278,12 @@ proof fn no_knot_is_peeled(
   require is_progress(users, peeled, equations, layout, taken), peeled.size >= equations.size
   claim not has_knot(equations, layout)
 
-  unfold is_progress(users, peeled, equations, layout, taken)
   prove every knot: List<Int> { not is_knot(knot, equations, layout) } by {
     if is_knot(knot, equations, layout) {
       knot_outlasts(knot, users, peeled, equations, layout, taken, taken.size)
       prove taken.has(knot[0])
     }
   }
-
-  unfold has_knot(equations, layout)
 }
 
 // The first of a knot to be peeled would have shared its cell with one that was peeled later.
@@ -336,15 +302,10 @@ proof fn knot_outlasts(
 
   if end == 0 { return }
   knot_outlasts(knot, users, peeled, equations, layout, taken, end - 1)
-  unfold is_progress(users, peeled, equations, layout, taken)
-  prove layout.points_to(equations[taken[end - 1]].hash, peeled[end - 1])
   prove every other in knot {
     other == taken[end - 1] or not layout.points_to(equations[other].hash, peeled[end - 1])
   } by {
     prove taken.has(other)
-    if taken.find(other) is some(k) {
-      prove k >= end - 1 and users[peeled[k]].sum == equations[other]
-    }
   }
 }
 
@@ -368,8 +329,6 @@ proof fn gets_solved(equation: Equation, before: Cells, after: Cells, layout: La
 
   claim is_solved(equation, after, layout)
 
-  points_to_its_cells(layout, equation.hash)
-  unfold is_solved(equation, after, layout)
   mask = (u64(1) << before.width) - 1
   any_cell_mends(
     before.get(three[0]),
@@ -396,8 +355,4 @@ proof fn stays_solved(equation: Equation, before: Cells, after: Cells, layout: L
     not layout.points_to(equation.hash, cell)
   require is_solved(equation, before, layout)
   claim is_solved(equation, after, layout)
-
-  points_to_its_cells(layout, equation.hash)
-  unfold is_solved(equation, before, layout)
-  unfold is_solved(equation, after, layout)
 }
