@@ -19,4 +19,5 @@
 - An empty list of seeds is refused before the entries are looked at.
 - A table may have no keys. It accepts nothing, and its bits per key is infinite.
 - If the number of values isn't a power of two, the unused codes reject some strangers even without fingerprints, and the estimate allows for that.
+- Loading a table needs no room for a second copy of its cells.
 - A table that was saved in version 1 of the format has to go on loading, with the same answers.

@@ -45,20 +45,27 @@ A cell has enough bits to number the distinct values, plus the fingerprint bits.
 
 On one core of a server, each of those took about 2 seconds to build, and 50 bytes of memory for each key beyond the entries themselves. A lookup took 25 to 120 ns, depending on how much of the table was in the cache.
 
-## What's proved, checked and tested
-**Checked on every build.** Before `build` returns a table, it looks up every entry in it, and panics if one is wrong. From that check, it's proved that every key of a returned table gives exactly its own value, and that no table is returned if a key has two values. Peeling itself isn't proved.
+## What's proved and what's tested
+**Proved of `build`,** for any entries and seeds:
+- Every key of the table returns exactly its own value. That follows from the proof of peeling. `build` still looks up every entry before it returns, in case of a fault in the machine.
+- It never panics or hangs. It fails for an empty list of seeds, and otherwise for more than 2^31 entries, and the next two rules cover every other call.
+- It reports a conflict exactly when a key has two values. It names the earliest entry that contradicts another, and that key's first entry.
+- If there's no conflict, it uses the first seed that doesn't stall, and fails with `:every_seed_stalled` exactly when they all do. A seed stalls if there are some keys of which none has a cell that the others don't use, so that no order of peeling could finish.
+- `key_count` is the number of distinct keys. The table's size depends only on that, the number of distinct values and the fingerprint bits.
+- The table only ever returns values that were in your entries.
 
-**Proved.**
-- When `build` reports a conflict, the two entries really have the same key and different values.
-- A built table's seed is one of yours, and it only ever returns values that were in your entries.
-- A key's three cells are different cells, and all are inside the table.
-- No key can make `get` panic, and no bytes can make `from_bytes` panic or hang.
+**Proved of a table:**
+- If it's saved and loaded, it's the same table, with the same answer for every key.
+- If its saved bytes are cut short, have more after them, or have any one byte changed, they're refused. `from_bytes` only accepts bytes that follow the format and have the right checksum.
+- `get` never panics or allocates, `to_bytes` never panics, and no bytes can make `from_bytes` panic or hang.
 - `byte_size` is exactly the size of what `to_bytes` returns.
 
-**Only tested.**
-- That builds succeed, that a seed is only passed over if plain peeling stalls on it too, and that few seeds stall.
-- That a key with two values is reported as a conflict, and that a repeated entry counts once.
-- That `bits_per_key` is right, and that unknown keys are accepted as often as the estimate says.
-- That a saved table loads unchanged, and that a damaged one is refused.
+**Where the proofs stop.** They don't cover running out of memory, and they take the standard library's claims about its sort, Map, SipHash and CRC-32 as given. They don't say that the hashing spreads keys well, so they'd still hold if nearly every seed stalled. They're about one release, and not about tables that an earlier one saved. Damage to several bytes is left to the checksum, which misses about one accident in four billion, and doesn't stop a forgery.
 
-test/ten_million.stet runs the package at full size. The refusal of more than 2^31 entries isn't tested.
+**Only tested.**
+- That few seeds stall, which is counted for up to 20,000 keys, and that a table has few spare cells.
+- That `bits_per_key` divides the size by the keys, and that unknown keys are accepted as often as the estimate says.
+- That tables saved in version 1 of the format keep their answers. The tests have two such tables, of 3 keys and 20,000, and compare the package with a separate reader of the format. They compare the choice of cells in layouts of up to 2^32 cells.
+- That `from_bytes` takes no memory for a second copy of the cells, and only 8 bytes for each distinct value. If you use the list of bytes again afterward, Stet copies it for you first.
+
+test/ten_million.stet runs the package at full size.
