@@ -40,8 +40,16 @@ pub inline fn Cells.get(self, index: Size) -> u64 {
   require index < @count
   claim result == @cell(index) and result == @truncate(result)
 
-  proof truncated_load_is_cell(self, index, load_bits(@bytes, index * @width))
-  @truncate(load_bits(@bytes, index * @width))
+  first_bit = index * @width
+  at = first_bit / 8
+  shift = first_bit % 8
+  loaded = (@bytes.load_le64(at) >> shift) | (u64(@bytes[at + 8]) <<% 1 <<% (63 - shift))
+  proof {
+    loaded_bits(@bytes, at, shift)
+    truncated_load_is_cell(self, index, loaded)
+  }
+
+  @truncate(loaded)
 }
 
 // Flips the bits of a cell that are set in `bits`, and ignores any beyond its width.
@@ -64,17 +72,6 @@ pub inline fn Cells.xor(edit self, index: Size, bits: u64) {
       other_cell_is_kept(before, @bytes, @width, index, flips, other)
     }
   }
-}
-
-// Returns the 64 bits that start at any bit.
-inline fn load_bits(bytes: [u8], first_bit: Size) -> u64 {
-  require first_bit / 8 + 9 <= bytes.size
-  claim every bit in 0..64 { has_bit(result, bit) == is_set(bytes, first_bit + bit) }
-
-  at = first_bit / 8
-  shift = first_bit % 8
-  proof loaded_bits(bytes, at, shift)
-  (bytes.load_le64(at) >> shift) | (u64(bytes[at + 8]) <<% 1 <<% (63 - shift))
 }
 
 inline fn flip_bits(edit bytes: [u8], first_bit: Size, flips: u64) {
