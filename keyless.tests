@@ -41,6 +41,18 @@ test "each key returns its value in both layouts, and where a code needs one mor
   for i, name in names { expect built.get(name) == i % value_count }
 }
 
+// The claims take the hash as given. If it skipped part of a key, they'd let every seed stall.
+test "long keys that differ in just one byte each get their own value" {
+  size = each(100, 5000, 100_000)
+  places = List.filled_by(41, i => i * (size - 1) / 40)
+  names = places.map(at => "a".repeat(at) + "b" + "a".repeat(size - 1 - at))
+  built = build(entries_of(names, names.size), some_seeds)
+  saved = built.to_bytes()
+  for i, name in names {
+    expect built.get(name) == i and version_1.get(saved, name) == i
+  }
+}
+
 test "a table of no keys accepts nothing" (key: List<u8>, bits: FingerprintBits) {
   built = build([], some_seeds, bits)
   expect built.get(key) is none and built.false_accept_chance() == 0.0
