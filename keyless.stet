@@ -81,12 +81,14 @@ pub fn build(entries: [Entry], seeds: [u64], fingerprint_bits: FingerprintBits =
       and result.cells.width == code_width(result.values.size) + fingerprint_bits
   }
 
-  // Each outcome has its own condition. Between them, they cover every call.
-  spec is_tried = seeds.size > 0 and entries.size <= max_keys
+  // Each outcome has its own condition. Between them, they cover every call. The limit is written
+  // out, so that a change to `max_keys` can't change what's promised.
+  spec is_too_many = entries.size > 1 << 31
+  spec is_tried = seeds.size > 0 and not is_too_many
   spec is_peeled = is_tried and not keys.has_conflict(entries)
 
   claim (fails :no_seeds) == (seeds.size == 0)
-  claim (fails :too_many_entries) == (seeds.size > 0 and entries.size > max_keys)
+  claim (fails :too_many_entries) == (seeds.size > 0 and is_too_many)
   claim (fails :conflict(_)) == (is_tried and keys.has_conflict(entries))
   claim if fails :conflict(found) {
     keys.is_earliest_conflict(entries, found.first, found.second)
