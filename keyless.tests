@@ -125,6 +125,15 @@ test "strangers are accepted as often as the table says" {
   expect (accepted - 50_000.0 * chance).abs() <= 4.0 * deviation
 }
 
+// This is too rare to count. But with a billion keys, it adds a quarter to what 32 bits let in.
+test "the estimate allows for a stranger that has a known key's hash" {
+  built = build(entries_of(numbered("name", 1 << 14), 1), some_seeds, 32)
+
+  // The keys have 2^14 of the 2^64 hashes.
+  beyond_fingerprint = built.false_accept_chance() - 2.0.powi(-32)
+  expect (beyond_fingerprint / 2.0.powi(-50) - 1.0).abs() < 0.00001
+}
+
 test "a saved table loads as the same table" (
   model: Map<List<u8>, Int>,
   bits: FingerprintBits,
