@@ -8,6 +8,8 @@ import local/keyless { Entry, Table }
 
 fn main() {
   entries = [Entry { key: "heron", value: 1 }, Entry { key: "otter", value: 2 }]
+
+  // If other people choose the keys, use random seeds. See "Choosing seeds" below.
   built = keyless.build(entries, seeds: [1, 2, 3, 4, 5, 6, 7, 8], fingerprint_bits: 8)
   saved = built.to_bytes()
 
@@ -31,10 +33,23 @@ That prints `otter: 2` and `teapot: unknown`. demo/main.stet is a longer example
 | `table.key_count`, `table.seed` | The number of distinct keys, and the seed that was used. |
 | `table.to_bytes()`, `Table.from_bytes(bytes)` | Save and load it, with a checksum. The format is at the top of saving.stet. |
 
-`build` fails with `:conflict` if a key has two different values, and says which two entries those are. It fails with `:every_seed_stalled` if no seed works. Fewer than one seed in ten stalls, so eight different ones are plenty. It also refuses an empty list of seeds, and more than 2^31 entries.
+`build` fails with `:conflict` if a key has two different values, and says which two entries those are. It fails with `:every_seed_stalled` if no seed works. It also refuses an empty list of seeds, and more than 2^31 entries.
+
+## Choosing seeds
+Up to a billion keys, fewer than one seed in ten stalls, so eight different ones are plenty. Near the limit of 2^31 it's about one in eight, because two keys may share a 64-bit hash.
+
+Fixed seeds give the same table from the same entries. **But if other people choose the keys that you build with or look up, use seeds that they can't guess:**
+
+```stet
+seeds = List.filled_by(8, _ => Random.bytes(8).load_le64(0))
+```
+
+Someone who knows your seeds can do two things, even without the table. Neither makes a known key return a wrong value.
+- They can make `build` fail, by adding two keys for each seed that point to the same three cells.
+- They can pick unknown keys that are accepted far more often than the estimate says. With 1,000 keys and 16 fingerprint bits, it was 1 in 100, and not 1 in 65,536.
 
 ## Choosing fingerprint bits
-**Without fingerprints, most or all unknown keys get a value.** With `f` bits, from 0 to 32, at most about one in 2^f does. That doesn't hold against someone who has the table, since they can search for a key that it accepts.
+**Without fingerprints, most or all unknown keys get a value.** With `f` bits, from 0 to 32, at most about one in 2^f does. That doesn't hold against someone who has the table or knows its seed, since they can search for keys that it accepts.
 
 A cell has enough bits to number the distinct values, plus the fingerprint bits. There are about 1.3 cells for each key at a thousand keys, 1.18 at 100,000 and 1.12 at ten million. Each distinct value also takes 8 bytes.
 

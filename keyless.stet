@@ -56,8 +56,9 @@ BuildError is Shown {
   }
 }
 
-// Builds a table with the first of the seeds for which peeling doesn't stall. Fewer than one seed
-// in ten stalls, so eight different ones are plenty. An entry may be repeated, and counts once.
+// Builds a table with the first of the seeds for which peeling doesn't stall. Few seeds stall, so
+// eight different ones are plenty. If other people choose the keys, use random seeds, since anyone
+// who knows them can pick keys that make them all stall. An entry may be repeated, and counts once.
 pub fn build(entries: [Entry], seeds: [u64], fingerprint_bits: FingerprintBits = 0) -> Table
     fails BuildError {
   claim never panics
@@ -180,7 +181,7 @@ spec fn Table.value_for(self, hash: u64) -> Int? {
 }
 
 // Estimates the chance, from 0 to 1, that `get` returns a value for an unknown key. It doesn't hold
-// for keys that were chosen by someone who has the table.
+// for keys that were chosen by someone who has the table or knows its seed.
 pub fn Table.false_accept_chance(self) -> F64 {
   // A stranger either has the same 64-bit hash as a known key, or gets a random code.
   same_hash = F64(@key_count) / 2.0.powi(64)
