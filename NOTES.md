@@ -4,6 +4,7 @@
 - The spec doesn't say how a table gets to the device that has no room for the keys. We take it that a table has to be saved as bytes and loaded elsewhere.
 - The spec doesn't say what a value is, or how small the set is. A value is any Int, and the set is whichever values the entries have.
 - The spec doesn't say whether the keys may be hostile. We use the seeds just as they're given, so builds can be repeated, and leave it to the caller to keep them secret. Someone who knows them can make every seed stall, or pick strangers that beat the estimate. Should the package offer to draw the seeds itself?
+- The spec doesn't say whether a saved table may be tampered with. We only detect accidents, so a forged one with the right checksum loads. Should a device be able to tell who built a table?
 
 ## Rules that must always hold
 1. Every key that I gave the builder returns exactly its own value. I never get a partly correct table.

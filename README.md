@@ -28,7 +28,7 @@ That prints `otter: 2` and `teapot: unknown`. demo/main.stet is a longer example
 |-|-|
 | `build(entries, seeds, fingerprint_bits = 0)` | Builds a table with the first seed for which peeling doesn't stall. A key is any text or bytes, and a value is any Int. |
 | `table.get(key)` | Returns a known key's value. For an unknown key, it returns none or one of the table's values. |
-| `table.bits_per_key()`, `table.byte_size()` | The size of the whole saved table, which is also about what it takes in memory. |
+| `table.bits_per_key()`, `table.byte_size()` | The size of the whole saved table. It takes about as much memory, and 8 bytes more for each distinct value if it was loaded. |
 | `table.false_accept_chance()` | The estimated chance that an unknown key gets a value. |
 | `table.key_count`, `table.seed` | The number of distinct keys, and the seed that was used. |
 | `table.to_bytes()`, `Table.from_bytes(bytes)` | Save and load it, with a checksum. The format is at the top of saving.stet. |
@@ -58,7 +58,7 @@ A cell has enough bits to number the distinct values, plus the fingerprint bits.
 | No fingerprints | 5.6 MB | 4.47 | all |
 | 8 fingerprint bits | 16.8 MB | 13.40 | 1 in 256 |
 
-On one core of a server, each of those took about 2 seconds to build, and 50 bytes of memory for each key beyond the entries themselves. A lookup took 25 to 120 ns, depending on how much of the table was in the cache.
+On one core of a server, each of those took 2 to 7 seconds to build, depending on the machine, and 50 bytes of memory for each key beyond the entries themselves. A lookup took 25 to 120 ns, depending on how much of the table was in the cache.
 
 ## What's proved and what's tested
 **Proved of `build`,** for any entries and seeds:
@@ -71,16 +71,17 @@ On one core of a server, each of those took about 2 seconds to build, and 50 byt
 
 **Proved of a table:**
 - If it's saved and loaded, it's the same table, with the same answer for every key.
-- If its saved bytes are cut short, have more after them, or have any one byte changed, they're refused. `from_bytes` only accepts bytes that follow the format and have the right checksum.
+- If its saved bytes are cut short, have more after them, or have any one byte changed, they're refused. `from_bytes` only accepts bytes that have a possible header, the size that it calls for and the right checksum.
 - `get` never panics or allocates, `to_bytes` never panics, and no bytes can make `from_bytes` panic or hang.
 - `byte_size` is exactly the size of what `to_bytes` returns.
 
-**Where the proofs stop.** They don't cover running out of memory, and they take the standard library's claims about its sort, Map, SipHash and CRC-32 as given. They don't say that the hashing spreads keys well, so they'd still hold if nearly every seed stalled. They're about one release, and not about tables that an earlier one saved. Damage to several bytes is left to the checksum, which misses about one accident in four billion, and doesn't stop a forgery.
+**Where the proofs stop.** They don't cover running out of memory, and they take the standard library's claims about its sort, Map, SipHash and CRC-32 as given. They don't say that the hashing spreads keys well, so they'd still hold if nearly every seed stalled. They're about one release, and not about tables that an earlier one saved. Damage to several bytes is left to the checksum, which misses about one accident in four billion, and doesn't stop a forgery. A forged table can give any answers and report any `key_count`, so only load bytes from a source that you trust.
 
 **Only tested.**
-- That few seeds stall, which is counted for up to 20,000 keys, and that a table has few spare cells.
+- That few seeds stall, which is counted for up to a million keys, and that a table has few spare cells.
+- That every byte of a long key counts.
 - That `bits_per_key` divides the size by the keys, and that unknown keys are accepted as often as the estimate says.
 - That tables saved in version 1 of the format keep their answers. The tests have two such tables, of 3 keys and 20,000, and compare the package with a separate reader of the format. They compare the choice of cells in layouts of up to 2^32 cells.
 - That `from_bytes` takes no memory for a second copy of the cells, and only 8 bytes for each distinct value. If you use the list of bytes again afterward, Stet copies it for you first.
 
-test/ten_million.stet runs the package at full size.
+test/ten_million.stet runs the package at full size, and test/stalls.stet counts stalls in large tables.

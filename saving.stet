@@ -11,7 +11,7 @@
 //   4 bytes   the number of cells in a segment
 //   4 bytes   the number of windows, which is two fewer than the segments
 //   8 bytes   for each value, in the order of their codes
-//   the cells, lowest bit first, and padded with zeros to a whole byte
+//   the cells, lowest bit first, and padded to a whole byte with zeros, which a reader ignores
 //   4 bytes   the CRC-32 of all that comes before
 //
 // The version also stands for how a key is hashed, pointed at its cells and given a fingerprint.
@@ -39,7 +39,8 @@ LoadError is Shown {
   }
 }
 
-// The number of bytes that `to_bytes` returns. The table takes about as much memory.
+// The number of bytes that `to_bytes` returns. The table takes about as much memory, except that
+// one that was loaded holds its list of values twice.
 pub fn Table.byte_size(self) -> Int {
   header_size + @values.size * value_size + packed_size(@cells.count, @cells.width) + checksum_size
 }
@@ -119,7 +120,7 @@ pub fn Table.from_bytes(take bytes: List<u8>) -> Table fails LoadError {
   }
 }
 
-// The format at the top of this file.
+// The format at the top of this file. It says nothing of the bits that pad the cells' last byte.
 spec fn Table.is_saved_as(self, bytes: [u8]) -> Bool {
   cells_start = header_size + @values.size * value_size
   end = bytes.size - checksum_size
