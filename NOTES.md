@@ -1,25 +1,31 @@
 # Notes
 
 ## Open questions
-- The spec doesn't say how a table gets to the device that has no room for the keys. We take it that a table has to be saved as bytes and loaded elsewhere.
-- The spec doesn't say what a value is, or how small the set is. A value is any Int, and the set is whichever values the entries have.
-- The spec doesn't say whether the keys may be hostile. We use the seeds just as they're given, so builds can be repeated, and leave it to the caller to keep them secret. Someone who knows them can make every seed stall, or pick strangers that beat the estimate. Should the package offer to draw the seeds itself?
-- The spec doesn't say whether a saved table may be tampered with. We only detect accidents, so a forged one with the right checksum loads. Should a device be able to tell who built a table?
+- The ticket on weighted tables doesn't say when a seed has failed. Such a table is peeled in many stages, and if one stall ended the seed, most seeds could fail. So a stage that stalls is hashed afresh from the same seed, and the seed has only stalled once a stage has done so four times.
 
 ## Rules that must always hold
-1. Every key that I gave the builder returns exactly its own value. I never get a partly correct table.
+1. Every key that I gave the builder returns exactly its own value, from a plain table or a weighted one. I never get a partly correct table.
 2. If I give the same key two different values, the build is refused, and I'm told where.
-3. If peeling stalls, my next seed is tried. I'm only told of a failure when all of them have stalled.
+3. If a seed stalls, my next one is tried. I'm only told of a failure when all of them have stalled.
 4. The table doesn't keep my keys, and its size doesn't depend on how long they are.
 5. The bits per key and the chance of accepting a stranger that the table reports are true. The chance is for strangers that were chosen without knowing the table or its seed.
 6. A table that I save gives the same answers when it's loaded, and a damaged one is refused without a crash.
+7. The size that I'm told beforehand is exactly the size that I get.
+8. A weighted table is never larger than the plain one.
 
 ## Other rules
 - Keys are compared byte for byte, so case and Unicode forms matter. The empty key is a key.
-- An entry that's repeated with the same value is accepted, and counts once.
+- An entry that's repeated with the same value is accepted, and counts once, also toward its value's weight.
 - Of several conflicts, the one reported is the earliest entry that contradicts another, with its key's first entry. Positions start at 0, and the report doesn't depend on the seeds.
 - An empty list of seeds is refused before the entries are looked at.
 - A table may have no keys. It accepts nothing, and its bits per key is infinite.
-- If the number of values isn't a power of two, the unused codes reject some strangers even without fingerprints, and the estimate allows for that.
-- Loading a table needs no room for a second copy of its cells.
-- A table that was saved in version 1 of the format has to go on loading, with the same answers.
+- If the number of values isn't a power of two, a plain table's unused codes reject some strangers even without fingerprints, and the estimate allows for that. A weighted table has no unused codes.
+- If weighting wouldn't save at least a byte, I get the very table that a plain build gives, and it says that it's plain.
+- The size that I'm told depends only on the counts, the fingerprint bits and the kind. The counts' order and any zeros make no difference. If a count is negative and the total is too large as well, I'm told of the negative count.
+- However many values there are, fewer than one seed in ten fails, up to a billion keys.
+- Weighted tables stay within these sizes, and other uneven splits gain likewise:
+  - 9,000,000, 600,000, 200,000, 100,000 and 100,000 keys take at most 1,100,000 bytes, or 12,400,000 with 8 fingerprint bits. Without fingerprints, building and an average lookup take at most three times as long as for the plain table.
+  - 9,900,000 and 100,000 keys take at most 160,000 bytes, and 999,999 and 1 take at most 1,000.
+  - 200,000 / i keys, for i from 1 to 200, take at most 1,100,000 bytes.
+- Loading a table needs no room for a second copy of its cells, and a lookup allocates nothing.
+- A plain table is saved in version 1 of the format, and a weighted one in version 2, which earlier releases refuse as unknown. A table that was saved in either has to go on loading, with the same answers.
