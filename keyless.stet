@@ -11,7 +11,7 @@
 
 pub module
 
-part saving, proofs/building
+part saving, sizing, proofs/building
 
 import splitmix
 import ./cells { Cells, Width, packed_size }

@@ -262,3 +262,47 @@ test "what's saved today is read rightly by a device that knows version 1" (
   for i, name in names[..300] { expect version_1.get(saved, name) == i % value_count }
   for name in numbered("stranger", 100) { expect version_1.get(saved, name) == built.get(name) }
 }
+
+// The value at each position has that many of the names.
+fn entries_with(names: [Text], counts: [Int]) -> List<Entry> {
+  var entries = List<Entry>()
+  for value, count in counts {
+    for _ in 0..count { entries.push(Entry { key: names[entries.size], value }) }
+  }
+
+  entries
+}
+
+fn zipf_counts(largest: Int) -> List<Int> { List.filled_by(200, i => largest / (i + 1)) }
+
+const five_categories: List<Int> = [9_000_000, 600_000, 200_000, 100_000, 100_000]
+
+test "the size that's told for a plain table" {
+  expect saved_size(five_categories) == 4_188_794
+  expect saved_size(five_categories, 8) == 15_358_712
+  expect saved_size([9_900_000, 100_000]) == 1_396_290
+  expect saved_size(zipf_counts(200_000)) == 1_334_872
+  expect saved_size([999_999, 1]) == 142_045
+  expect saved_size([0, 1000, 0]) == 42 and saved_size([1 << 31]) == 42
+  expect saved_size([]) == 34 and saved_size([0]) == 34
+}
+
+test "no size is told for a negative count, or for too many keys" {
+  expect saved_size([5, -1]) fails :negative_count
+  expect saved_size([1 << 31, 1, Int.min_value()]) fails :negative_count
+  expect saved_size([1 << 31, 1]) fails :too_many_keys
+  expect saved_size([1, Int.max_value(), Int.max_value()]) fails :too_many_keys
+}
+
+// Each count is zero or a power of two, so that some are far larger than others.
+type Scale = Int where 0 <= it <= 11
+type Scales = List<Scale> where it.size <= 12
+
+fn counts_of(scales: Scales) -> List<Int> { scales.map(scale => (1 << scale) / 2) }
+
+test "the size that's told is the size that's saved" (scales: Scales, bits: FingerprintBits) {
+  counts = counts_of(scales)
+  names = numbered("name", counts.sum())
+  built = build(entries_with(names, counts), some_seeds, bits)
+  expect built.to_bytes().size == saved_size(counts, bits)
+}

@@ -42,7 +42,12 @@ LoadError is Shown {
 // The number of bytes that `to_bytes` returns. The table takes about as much memory, except that
 // one that was loaded holds its list of values twice.
 pub fn Table.byte_size(self) -> Int {
-  header_size + @values.size * value_size + packed_size(@cells.count, @cells.width) + checksum_size
+  size_with(@values.size, packed_size(@cells.count, @cells.width))
+}
+
+// The body is all that comes between the values and the checksum.
+fn size_with(value_count: KeyCount, body_size: Size) -> Int {
+  header_size + value_count * value_size + body_size + checksum_size
 }
 
 // The size of the whole saved table, with its header and its list of values, divided among its
