@@ -1,0 +1,56 @@
+fn Plan.shape(self) -> List<(Role, Int, Int)> {
+  @stages.map(stage => (stage.role, Int(stage.first), Int(stage.width)))
+}
+
+test "values that halve take one more digit each, and even ones share a digit" {
+  expect Plan.for_counts([4000, 2000, 1000, 1000], 0).shape()
+    == [(:digit, 0, 1), (:digit, 1, 1), (:digit, 2, 1)]
+  expect Plan.for_counts(List.filled(16, 1000), 8).shape() == [(:fingerprint, 0, 8), (:digit, 0, 4)]
+}
+
+test "a value that has most of the keys that are left gets a filter" {
+  expect Plan.for_counts([9_900_000, 100_000], 0).shape() == [(:filter, 0, 6), (:digit, 0, 1)]
+  expect Plan.for_counts([240_000, 240_000, 240_000, 10_000], 0).shape()
+    == [(:digit, 0, 1), (:digit, 1, 1), (:filter, 2, 4), (:digit, 2, 1)]
+}
+
+test "a filter is left out if it would cost more than it saves" {
+  expect Plan.for_counts([30, 10], 0).shape() == [(:digit, 0, 1)]
+}
+
+// These give counts of every size, and up to nearly 2^31 keys in all.
+type Scale = Int where 0 <= it <= 25
+type Draws = List<(u8, Scale)> where 1 <= it.size <= 60
+
+fn counts_of(draws: Draws) -> List<Int> {
+  draws.map(((part, scale)) => 1 + (Int(part) << scale) / 256).sorted().reversed()
+}
+
+test "a plan's digits lead to exactly its values" (draws: Draws, bits: StageWidth) {
+  planned = Plan.for_counts(counts_of(draws), bits)
+  expect Plan.of(planned.stages, draws.size) == planned
+  expect Plan.of(planned.stages, draws.size + each(-1, 1)) is none
+}
+
+test "stages that are out of order, or that no key would reach, aren't a plan" {
+  (split, rest) = (stage_for(:digit, 0, 1, 9), stage_for(:digit, 1, 1, 9))
+  fingerprint = stage_for(:fingerprint, 0, 8, 9)
+  expect Plan.of([fingerprint, split, rest], 3) is not none
+  expect Plan.of([split, fingerprint, rest], 3) is none
+  expect Plan.of([split, rest, split], 6) is none
+  expect Plan.of([split, stage_for(:digit, 2, 1, 9)], 2) is none
+  expect Plan.of(List.filled(3, stage_for(:digit, 0, 32, 9)), max_keys) is none
+}
+
+// Shannon's bound, which no table can beat.
+fn information_in_bytes(counts: [Int]) -> F64 {
+  var bits = 0.0
+  for count in counts { bits += F64(count) * (F64(counts.sum()) / F64(count)).log2() }
+  bits / 8.0
+}
+
+test "any split takes little more room than the information in it" (draws: Draws) {
+  counts = counts_of(draws)
+  size = F64(byte_size(Plan.for_counts(counts, 0).stages))
+  expect size <= 1.4 * information_in_bytes(counts) + 100.0 * F64(counts.size)
+}
