@@ -6,7 +6,7 @@ part proofs/cells
 
 // A cell can start at any bit of a byte, so it's read from the nine bytes that could hold it. The
 // last cell needs this many spare bytes behind it for that.
-const padding = 9
+pub const padding = 9
 
 pub type Width = Int where 0 <= it <= 63
 pub type CellCount = Int where 0 <= it <= 1 << 32
@@ -34,22 +34,32 @@ pub fn Cells.from_packed(count: CellCount, width: Width, take bytes: List<u8>) -
 pub fn Cells.packed(self) -> [u8] { @bytes[..@bytes.size - padding] }
 
 // Keeps as many of a number's low bits as a cell has.
-pub fn Cells.truncate(self, number: u64) -> u64 { number & ((u64(1) << @width) - 1) }
+pub fn Cells.truncate(self, number: u64) -> u64 { low_bits(number, @width) }
+
+pub fn low_bits(number: u64, width: Width) -> u64 { number & ((u64(1) << width) - 1) }
 
 pub inline fn Cells.get(self, index: Size) -> u64 {
   require index < @count
   claim result == @cell(index) and result == @truncate(result)
 
-  first_bit = index * @width
+  read_cell(@bytes, index, @width)
+}
+
+// Reads from bytes that start with some packed cells, and have at least `padding` more after them.
+pub inline fn read_cell(bytes: [u8], index: Size, width: Width) -> u64 {
+  require index * width / 8 + padding <= bytes.size
+  claim result == number_at(bytes, index * width, width) and result == low_bits(result, width)
+
+  first_bit = index * width
   at = first_bit / 8
   shift = first_bit % 8
-  loaded = (@bytes.load_le64(at) >> shift) | (u64(@bytes[at + 8]) <<% 1 <<% (63 - shift))
+  loaded = (bytes.load_le64(at) >> shift) | (u64(bytes[at + 8]) <<% 1 <<% (63 - shift))
   proof {
-    loaded_bits(@bytes, at, shift)
-    truncated_load_is_cell(self, index, loaded)
+    loaded_bits(bytes, at, shift)
+    same_bits(low_bits(loaded, width), number_at(bytes, first_bit, width))
   }
 
-  @truncate(loaded)
+  low_bits(loaded, width)
 }
 
 // Flips the bits of a cell that are set in `bits`, and ignores any beyond its width.

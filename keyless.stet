@@ -13,9 +13,8 @@ pub module
 
 part saving, sizing, proofs/building
 
-import splitmix
 import ./cells { Cells, Width, packed_size }
-import ./keys { Hashed }
+import ./keys { Hashed, fingerprint }
 import ./layout { Layout, max_keys }
 import ./peeling { Equation }
 
@@ -188,9 +187,6 @@ pub fn Table.false_accept_chance(self) -> F64 {
   code_is_listed = F64(@values.size) / 2.0.powi(@cells.width)
   code_is_listed + (1.0 - code_is_listed) * same_hash
 }
-
-// The layout mixes the hash too. The offset keeps a fingerprint independent of its key's cells.
-fn fingerprint(hash: u64) -> u64 { splitmix.mix(hash +% splitmix.increment) }
 
 fn equations_for(hashed: [Hashed], codes: [u32]) -> List<Equation> {
   proved require every item in hashed { item.position < codes.size }

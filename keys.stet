@@ -3,6 +3,7 @@
 part proofs/keys
 
 import siphash
+import splitmix
 import ./layout { max_keys }
 
 pub data Entry { key: [u8], value: Int }
@@ -20,6 +21,9 @@ pub fn hash(key: [u8], seed: u64) -> u64 {
   sip_key.store_le64(0, seed)
   siphash.siphash13(sip_key, 0, key)
 }
+
+// The layout mixes the hash too. The offset keeps a fingerprint independent of its key's cells.
+pub fn fingerprint(hash: u64) -> u64 { splitmix.mix(hash +% splitmix.increment) }
 
 // Returns each key once, in order of their hashes. If there are several conflicts, it reports the
 // earliest entry that contradicts another, so that the report doesn't depend on the hash.

@@ -120,6 +120,6 @@ fn stage_for(role: Role, first: KeyCount, width: StageWidth, key_count: KeyCount
 }
 
 // The bytes that some stages add to a saved table.
-pub fn byte_size(stages: [Stage]) -> Int {
-  stages.size * description_size + stages.sum(stage => stage.row_size())
-}
+pub fn byte_size(stages: [Stage]) -> Int { stages.size * description_size + rows_size(stages) }
+
+pub fn rows_size(stages: [Stage]) -> Int { stages.sum(stage => stage.row_size()) }

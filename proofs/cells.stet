@@ -63,16 +63,6 @@ proof fn stored_bits(before: [u8], after: [u8], at: Size, shift: Int, flips: u64
   }
 }
 
-proof fn truncated_load_is_cell(cells: Cells, index: Size, loaded: u64) {
-  require every bit in 0..64 {
-    has_bit(loaded, bit) == is_set(cells.bytes, index * cells.width + bit)
-  }
-
-  claim cells.truncate(loaded) == cells.cell(index)
-
-  same_bits(cells.truncate(loaded), cells.cell(index))
-}
-
 // The number has no bits beyond the width.
 spec fn fits(number: u64, width: Int) -> Bool {
   every bit in 0..64 { bit < width or not has_bit(number, bit) }
