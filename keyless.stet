@@ -17,6 +17,7 @@ import ./cells { Cells, Width, packed_size }
 import ./keys { Hashed, fingerprint }
 import ./layout { Layout, max_keys }
 import ./peeling { Equation }
+import ./plan { Plan }
 
 pub type KeyCount = layout.KeyCount
 
@@ -29,6 +30,9 @@ pub type Conflict = keys.Conflict
 
 // Each bit halves the chance of accepting an unknown key, and makes every cell one bit wider.
 pub type FingerprintBits = Int where 0 <= it <= 32
+
+// In a plain table every key costs the same, and in a weighted one common values cost fewer bits.
+pub type Kind = plain | weighted
 
 pub type Table {
   // The seed that the table was built with, which is the first one that didn't stall.

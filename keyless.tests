@@ -1,4 +1,5 @@
 import codec
+import random
 import sim
 import ./plain
 import ./version_1
@@ -288,10 +289,28 @@ test "the size that's told for a plain table" {
 }
 
 test "no size is told for a negative count, or for too many keys" {
-  expect saved_size([5, -1]) fails :negative_count
-  expect saved_size([1 << 31, 1, Int.min_value()]) fails :negative_count
-  expect saved_size([1 << 31, 1]) fails :too_many_keys
-  expect saved_size([1, Int.max_value(), Int.max_value()]) fails :too_many_keys
+  kind = each(Kind.all)
+  expect saved_size([5, -1], 0, kind) fails :negative_count
+  expect saved_size([1 << 31, 1, Int.min_value()], 0, kind) fails :negative_count
+  expect saved_size([1 << 31, 1], 0, kind) fails :too_many_keys
+  expect saved_size([1, Int.max_value(), Int.max_value()], 0, kind) fails :too_many_keys
+}
+
+test "the size that's told for a weighted table is within its limit" {
+  expect saved_size(five_categories, 0, :weighted) <= 1_100_000
+  expect saved_size(five_categories, 8, :weighted) <= 12_400_000
+  expect saved_size([9_900_000, 100_000], 0, :weighted) <= 160_000
+  expect saved_size(zipf_counts(200_000), 0, :weighted) <= 1_100_000
+  expect saved_size([999_999, 1], 0, :weighted) <= 1000
+  expect saved_size(List.filled(16, 62_500), 0, :weighted) == 568_139
+  expect saved_size([], 0, :weighted) == 34 and saved_size([1 << 31], 0, :weighted) == 42
+}
+
+test "a size is told for as many keys as a table can have" {
+  counts: List<Int> =
+    each([(1 << 31) - 1, 1], [1 << 30, 1 << 29, 1 << 28, 1 << 28], zipf_counts(365_000_000))
+  bits = each(0, 32)
+  expect saved_size(counts, bits, :weighted) < saved_size(counts, bits)
 }
 
 // Each count is zero or a power of two, so that some are far larger than others.
@@ -305,4 +324,19 @@ test "the size that's told is the size that's saved" (scales: Scales, bits: Fing
   names = numbered("name", counts.sum())
   built = build(entries_with(names, counts), some_seeds, bits)
   expect built.to_bytes().size == saved_size(counts, bits)
+}
+
+test "weighting never adds to the size, and the counts' order and zeros don't change it" (
+  scales: Scales,
+  bits: FingerprintBits,
+  seed: u64,
+) {
+  factor = each(1, 3, 100_000)
+  counts = counts_of(scales).map(count => count * factor)
+  size = saved_size(counts, bits, :weighted)
+  expect size <= saved_size(counts, bits)
+
+  var shuffled = counts + [0, 0], rng = random.new(seed)
+  rng.shuffle(edit shuffled)
+  expect saved_size(shuffled, bits, :weighted) == size
 }

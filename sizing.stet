@@ -15,7 +15,8 @@ SizeError is Shown {
 
 // Returns the `byte_size` of the table that `build` would give. `counts` has the number of distinct
 // keys for each value, in any order, and zeros are ignored.
-pub fn saved_size(counts: [Int], fingerprint_bits: FingerprintBits = 0) -> Int fails SizeError {
+pub fn saved_size(counts: [Int], fingerprint_bits: FingerprintBits = 0, kind: Kind = :plain) -> Int
+    fails SizeError {
   if counts.any(count => count < 0) { fail :negative_count }
 
   var key_count = 0
@@ -25,6 +26,28 @@ pub fn saved_size(counts: [Int], fingerprint_bits: FingerprintBits = 0) -> Int f
   }
 
   value_count = counts.count(count => count > 0)
-  width = code_width(value_count) + fingerprint_bits
-  size_with(value_count, packed_size(Layout.for_keys(key_count).cell_count(), width))
+  if kind == :weighted and weighted_plan(counts, fingerprint_bits) is some(planned) {
+    return size_with(value_count, plan.byte_size(planned.stages))
+  }
+
+  size_with(value_count, plain_cells_size(key_count, value_count, fingerprint_bits))
+}
+
+// Returns none if weighting would save nothing.
+fn weighted_plan(counts: [Int], fingerprint_bits: FingerprintBits) -> Plan? {
+  var by_rank = counts.filter(count => count > 0)
+  if by_rank.is_empty() { return none }
+  by_rank.sort_by_int(count => -count)
+
+  planned = Plan.for_counts(by_rank, fingerprint_bits)
+  plain_size = plain_cells_size(by_rank.sum(), by_rank.size, fingerprint_bits)
+  if plan.byte_size(planned.stages) < plain_size { planned } else { none }
+}
+
+fn plain_cells_size(
+  key_count: KeyCount,
+  value_count: KeyCount,
+  fingerprint_bits: FingerprintBits,
+) -> Size {
+  packed_size(Layout.for_keys(key_count).cell_count(), code_width(value_count) + fingerprint_bits)
 }
