@@ -8,16 +8,20 @@
 // key's hash points to three cells, whose exclusive-or gives the code of its value, masked by the
 // key's fingerprint. For a stranger the fingerprint doesn't cancel out, which leaves a random code.
 // So each bit that a cell has beyond what the codes need halves the chance that it's in the list.
+//
+// That's a plain table. A weighted one lists its values with the commonest first, and spells out a
+// key's position in that list over several such rows of cells, as plan.stet describes.
 
 pub module
 
-part saving, sizing, proofs/building
+part saving, sizing, weighting, proofs/building
 
+import ./cascade { Cascade, Ranked }
 import ./cells { Cells, Width, packed_size }
 import ./keys { Hashed, fingerprint }
 import ./layout { Layout, max_keys }
 import ./peeling { Equation }
-import ./plan { Plan }
+import ./plan { Plan, Stage }
 
 pub type KeyCount = layout.KeyCount
 
@@ -39,11 +43,24 @@ pub type Table {
   pub readonly seed: u64,
   pub readonly key_count: KeyCount,
   values: List<Int>,
-  layout: Layout,
-  cells: Cells,
-} where cells.count == layout.cell_count()
+  body: Body,
+}
   // `from_bytes` asks for these, so no table can be saved that it would refuse.
-  claim @values.size <= @key_count and code_width(@values.size) <= @cells.width
+  claim @values.size <= @key_count and match @body {
+    :plain(row) => code_width(@values.size) <= row.cells.width
+    :weighted(staged) => staged.plan.value_count == @values.size
+  }
+
+type Body = plain(Row) | weighted(Cascade)
+
+type Row { layout: Layout, cells: Cells } where cells.count == layout.cell_count()
+
+pub fn Table.kind(self) -> Kind {
+  match @body {
+    :plain(_) => :plain
+    :weighted(_) => :weighted
+  }
+}
 
 pub type BuildError = conflict(Conflict) | no_seeds | every_seed_stalled | too_many_entries
 
@@ -62,8 +79,14 @@ BuildError is Shown {
 // Builds a table with the first of the seeds for which peeling doesn't stall. Few seeds stall, so
 // eight different ones are plenty. If other people choose the keys, use random seeds, since anyone
 // who knows them can pick keys that make them all stall. An entry may be repeated, and counts once.
-pub fn build(entries: [Entry], seeds: [u64], fingerprint_bits: FingerprintBits = 0) -> Table
-    fails BuildError {
+//
+// If a weighted table would be no smaller than the plain one, it builds the plain one.
+pub fn build(
+  entries: [Entry],
+  seeds: [u64],
+  fingerprint_bits: FingerprintBits = 0,
+  kind: Kind = :plain,
+) -> Table fails BuildError {
   claim never panics
   claim terminates
   claim if succeeds {
@@ -77,12 +100,16 @@ pub fn build(entries: [Entry], seeds: [u64], fingerprint_bits: FingerprintBits =
     }
   }
 
-  // The size depends only on the numbers of distinct keys and values, and on the fingerprint bits.
   claim if succeeds {
-    result.key_count == keys.count_keys(entries)
-      and result.layout == Layout.for_keys(result.key_count)
-      and has_no_repeats(result.values)
-      and result.cells.width == code_width(result.values.size) + fingerprint_bits
+    result.key_count == keys.count_keys(entries) and has_no_repeats(result.values)
+  }
+
+  // A plain table's size depends only on the numbers of distinct keys and values, and on the
+  // fingerprint bits.
+  claim if succeeds and kind == :plain {
+    result.body is :plain(row)
+      and row.layout == Layout.for_keys(result.key_count)
+      and row.cells.width == code_width(result.values.size) + fingerprint_bits
   }
 
   // Each outcome has its own condition. Between them, they cover every call. The limit is written
@@ -98,11 +125,16 @@ pub fn build(entries: [Entry], seeds: [u64], fingerprint_bits: FingerprintBits =
     keys.is_earliest_conflict(entries, found.first, found.second)
   }
 
-  claim (fails :every_seed_stalled) == (is_peeled and every seed in seeds { stalls(entries, seed) })
+  claim if kind == :plain {
+    (fails :every_seed_stalled) == (is_peeled and every seed in seeds { stalls(entries, seed) })
+  }
 
   // The seed that's used is the first that doesn't stall.
-  claim if succeeds { seeds.has(result.seed) and not stalls(entries, result.seed) }
-  claim if succeeds {
+  claim if succeeds and kind == :plain {
+    seeds.has(result.seed) and not stalls(entries, result.seed)
+  }
+
+  claim if succeeds and kind == :plain {
     any at in 0..seeds.size {
       seeds[at] == result.seed and every earlier in 0..at { stalls(entries, seeds[earlier]) }
     }
@@ -112,22 +144,13 @@ pub fn build(entries: [Entry], seeds: [u64], fingerprint_bits: FingerprintBits =
   if entries.size > max_keys { fail :too_many_entries }
 
   (values, codes) = assign_codes(entries)
-  width = code_width(values.size) + fingerprint_bits
   for tried, seed in seeds {
     invariant tried == 0 or not keys.has_conflict(entries)
-    invariant every earlier in 0..tried { stalls(entries, seeds[earlier]) }
+    invariant kind == :weighted or every earlier in 0..tried { stalls(entries, seeds[earlier]) }
 
-    hashed = keys.without_repeats(entries, key => keys.hash(key, seed)) catch found {
+    built = (table_for(entries, values, codes, seed, fingerprint_bits, kind) catch found {
       fail :conflict(found)
-    }
-
-    equations = equations_for(hashed, codes)
-    layout = Layout.for_keys(equations.size)
-    proof same_knots(entries, seed, hashed, equations, layout)
-    cells = peeling.solve(equations, layout, width) else continue
-    proof no_more_values_than_keys(values, entries, hashed)
-    built = Table { seed, key_count: equations.size, values, layout, cells }
-    proof every_key_is_right(built, entries, codes, hashed, equations)
+    }) else continue
 
     // This is proved never to panic. It's a last defense against a fault in the machine, since
     // nothing could notice a wrong answer once the keys are gone.
@@ -139,6 +162,33 @@ pub fn build(entries: [Entry], seeds: [u64], fingerprint_bits: FingerprintBits =
   }
 
   fail :every_seed_stalled
+}
+
+// Returns none if the seed stalls.
+fn table_for(
+  entries: [Entry],
+  values: [Int],
+  codes: [u32],
+  seed: u64,
+  fingerprint_bits: FingerprintBits,
+  kind: Kind,
+) -> Table? fails Conflict {
+  hashed = keys.without_repeats(entries, key => keys.hash(key, seed))
+  proof no_more_values_than_keys(values, entries, hashed)
+  if kind == :weighted {
+    counts = count_by_code(hashed, codes, values.size)
+    if weighted_plan(counts, fingerprint_bits) is some(planned) {
+      return weighted_table(hashed, codes, values, counts, planned, seed)
+    }
+  }
+
+  equations = equations_for(hashed, codes)
+  layout = Layout.for_keys(equations.size)
+  proof same_knots(entries, seed, hashed, equations, layout)
+  cells = try peeling.solve(equations, layout, code_width(values.size) + fingerprint_bits)
+  built = Table { seed, key_count: equations.size, values, body: :plain(Row { layout, cells }) }
+  proof every_key_is_right(built, entries, codes, hashed, equations)
+  built
 }
 
 // Peeling stalls if there's a knot: some keys, of which none has a cell that the others don't use.
@@ -172,15 +222,26 @@ pub fn Table.get(self, key: [u8]) -> Int? {
   claim result == @value_for(keys.hash(key, @seed))
 
   hash = keys.hash(key, @seed)
+  match @body {
+    :plain(row) => @values.get(row.code_of(hash))
+    :weighted(staged) => @values[try staged.rank_of(hash)]
+  }
+}
+
+inline fn Row.code_of(self, hash: u64) -> Int {
   [a, b, c] = @layout.cells_of(hash)
-  code = @cells.get(a) ^ @cells.get(b) ^ @cells.get(c) ^ @cells.truncate(fingerprint(hash))
-  @values.get(Int(code))
+  Int(@cells.get(a) ^ @cells.get(b) ^ @cells.get(c) ^ @cells.truncate(fingerprint(hash)))
 }
 
 spec fn Table.value_for(self, hash: u64) -> Int? {
-  [a, b, c] = @layout.cells_of(hash)
-  code = @cells.cell(a) ^ @cells.cell(b) ^ @cells.cell(c) ^ @cells.truncate(fingerprint(hash))
-  if code < @values.size { @values[code] } else { none }
+  match @body {
+    :plain(Row { layout, cells }) => {
+      [a, b, c] = layout.cells_of(hash)
+      code = cells.cell(a) ^ cells.cell(b) ^ cells.cell(c) ^ cells.truncate(fingerprint(hash))
+      if code < @values.size { @values[code] } else { none }
+    }
+    :weighted(staged) => @values.get(try staged.rank_of(hash))
+  }
 }
 
 // Estimates the chance, from 0 to 1, that `get` returns a value for an unknown key. It doesn't hold
@@ -188,7 +249,11 @@ spec fn Table.value_for(self, hash: u64) -> Int? {
 pub fn Table.false_accept_chance(self) -> F64 {
   // A stranger either has the same 64-bit hash as a known key, or gets a random code.
   same_hash = F64(@key_count) / 2.0.powi(64)
-  code_is_listed = F64(@values.size) / 2.0.powi(@cells.width)
+  code_is_listed = match @body {
+    :plain(row) => F64(@values.size) / 2.0.powi(row.cells.width)
+    :weighted(staged) => 2.0.powi(-staged.plan.fingerprint_bits())
+  }
+
   code_is_listed + (1.0 - code_is_listed) * same_hash
 }
 

@@ -3,6 +3,7 @@ import random
 import sim
 import ./plain
 import ./version_1
+import ./version_2
 
 const some_seeds: List<u64> = [1, 2, 3, 4, 5, 6, 7, 8]
 
@@ -322,8 +323,9 @@ fn counts_of(scales: Scales) -> List<Int> { scales.map(scale => (1 << scale) / 2
 test "the size that's told is the size that's saved" (scales: Scales, bits: FingerprintBits) {
   counts = counts_of(scales)
   names = numbered("name", counts.sum())
-  built = build(entries_with(names, counts), some_seeds, bits)
-  expect built.to_bytes().size == saved_size(counts, bits)
+  kind = each(Kind.all)
+  built = build(entries_with(names, counts), some_seeds, bits, kind)
+  expect built.to_bytes().size == saved_size(counts, bits, kind)
 }
 
 test "weighting never adds to the size, and the counts' order and zeros don't change it" (
@@ -339,4 +341,39 @@ test "weighting never adds to the size, and the counts' order and zeros don't ch
   var shuffled = counts + [0, 0], rng = random.new(seed)
   rng.shuffle(edit shuffled)
   expect saved_size(shuffled, bits, :weighted) == size
+}
+
+test "each key returns its value from a weighted table, also on a device that knows version 2" (
+  scales: Scales,
+  bits: FingerprintBits,
+  seed: u64,
+) {
+  // The first value is common enough that weighting always saves room.
+  counts = [20_000, 1] + counts_of(scales)
+  names = numbered("name", counts.sum())
+  var entries = entries_with(names, counts), rng = random.new(seed)
+  for edit entry in entries { entry.value = Int.wrap(seed) ^ entry.value }
+  rng.shuffle(edit entries)
+
+  built = build(entries, [seed] + some_seeds, bits, :weighted)
+  expect built.kind() == :weighted and built.key_count == names.size
+  expect entries.all(entry => built.get(entry.key) == entry.value)
+
+  saved = built.to_bytes()
+  for entry in entries[..300] { expect version_2.get(saved, entry.key) == entry.value }
+  for name in numbered("stranger", 100) { expect version_2.get(saved, name) == built.get(name) }
+}
+
+test "if weighting would save nothing, the table is the plain one" {
+  counts: List<Int> = each([], [1], [500], [5, 1], [600, 400], List.filled(16, 100))
+  names = numbered("name", counts.sum())
+  entries = entries_with(names, counts.reversed())
+  bits = each(0, 8)
+  built = build(entries, some_seeds, bits, :weighted)
+  expect built.kind() == :plain and built == build(entries, some_seeds, bits)
+}
+
+test "a table is plain unless a weighted one is asked for" {
+  names = numbered("name", 1000)
+  expect build(entries_with(names, [990, 10]), some_seeds).kind() == :plain
 }

@@ -45,6 +45,10 @@ pub fn Plan.of(take stages: List<Stage>, value_count: KeyCount) -> Plan? {
   if rank_count == value_count { Plan { stages, value_count } } else { none }
 }
 
+pub fn Plan.fingerprint_bits(self) -> StageWidth {
+  if @stages.first() is some(stage) and stage.role == :fingerprint { stage.width } else { 0 }
+}
+
 // `counts` has the number of keys for each value, by rank. A saved table holds its plan, so how
 // it's chosen is free to change.
 pub fn Plan.for_counts(counts: [Int], fingerprint_bits: StageWidth) -> Plan {

@@ -1,6 +1,7 @@
 // Saves a table as bytes, so that it can be built on one machine and used on another.
 //
-// Numbers are little-endian:
+// A plain table is in version 1 of the format, and a weighted one is in version 2. Numbers are
+// little-endian. Version 1 is:
 //
 //   4 bytes   "KEYL"
 //   1 byte    the format's version, which is 1
@@ -14,15 +15,37 @@
 //   the cells, lowest bit first, and padded to a whole byte with zeros, which a reader ignores
 //   4 bytes   the CRC-32 of all that comes before
 //
+// Version 2 is:
+//
+//   4 bytes   "KEYL"
+//   1 byte    the format's version, which is 2
+//   1 byte    zero
+//   8 bytes   the seed
+//   4 bytes   the number of keys
+//   4 bytes   the number of values
+//   8 bytes   the number of stages
+//   8 bytes   for each value, in the order of their ranks
+//   for each stage:
+//     1 byte    its role, which is 0 for a fingerprint, 1 for a filter and 2 for a digit
+//     1 byte    the width of a cell in bits
+//     4 bytes   its first rank
+//     4 bytes   the number of cells in a segment
+//     4 bytes   the number of windows
+//   for each stage:
+//     1 byte    its salt
+//     its cells, packed and padded as in version 1
+//   4 bytes   the CRC-32 of all that comes before
+//
 // The version also stands for how a key is hashed, pointed at its cells and given a fingerprint.
-// version_1.tests spells those out.
+// version_1.tests and version_2.tests spell those out.
 
 part of keyless
 
 import crc
 
 const magic = "KEYL"
-const format_version: u8 = 1
+const plain_version: u8 = 1
+const weighted_version: u8 = 2
 const header_size = 30
 const value_size = 8
 const checksum_size = 4
@@ -33,7 +56,7 @@ LoadError is Shown {
   fn text(self) -> Text {
     match self {
       :not_a_table => "these bytes aren't a saved table"
-      :unknown_version(version) => "the table is in version {version} of the format, and only version {format_version} can be read"
+      :unknown_version(version) => "the table is in version {version} of the format, and only version {plain_version} can be read"
       :damaged => "the saved table is damaged or incomplete"
     }
   }
@@ -41,8 +64,13 @@ LoadError is Shown {
 
 // The number of bytes that `to_bytes` returns. The table takes about as much memory, except that
 // one that was loaded holds its list of values twice.
-pub fn Table.byte_size(self) -> Int {
-  size_with(@values.size, packed_size(@cells.count, @cells.width))
+pub fn Table.byte_size(self) -> Int { size_with(@values.size, @body.byte_size()) }
+
+fn Body.byte_size(self) -> Size {
+  match self {
+    :plain(row) => packed_size(row.cells.count, row.cells.width)
+    :weighted(staged) => plan.byte_size(staged.plan.stages)
+  }
 }
 
 // The body is all that comes between the values and the checksum.
@@ -61,12 +89,22 @@ pub fn Table.to_bytes(self) -> List<u8> {
   var bytes = List<u8>()
   bytes.reserve(@byte_size())
   bytes.extend(magic)
-  bytes.extend([format_version, u8(@cells.width)])
+  match @body {
+    :plain(row) => bytes.extend([plain_version, u8(row.cells.width)])
+    :weighted(_) => bytes.extend([weighted_version, 0])
+  }
+
   bytes.put_le64(@seed)
   bytes.put_le32(u32(@key_count))
   bytes.put_le32(u32(@values.size))
-  bytes.put_le32(@layout.segment_size)
-  bytes.put_le32(@layout.window_count)
+  match @body {
+    :plain(row) => {
+      bytes.put_le32(row.layout.segment_size)
+      bytes.put_le32(row.layout.window_count)
+    }
+    :weighted(staged) => bytes.put_le64(u64(staged.plan.stages.size))
+  }
+
   spec header = bytes
   prove @is_header(header)
   for at, value in @values {
@@ -76,11 +114,25 @@ pub fn Table.to_bytes(self) -> List<u8> {
     bytes.put_le64(u64.wrap(value))
   }
 
-  bytes.extend(@cells.packed())
+  match @body {
+    :plain(row) => bytes.extend(row.cells.packed())
+    :weighted(staged) => {
+      for stage in staged.plan.stages { put_stage(edit bytes, stage) }
+      bytes.extend(staged.rows())
+    }
+  }
+
   spec body = bytes
   bytes.put_le32(crc.crc32(0, bytes))
   prove bytes[..bytes.size - checksum_size] == body and bytes[..header_size] == header
   bytes
+}
+
+fn put_stage(edit bytes: List<u8>, stage: Stage) {
+  bytes.extend([u8(Int(stage.role)), u8(stage.width)])
+  bytes.put_le32(stage.first)
+  bytes.put_le32(stage.layout.segment_size)
+  bytes.put_le32(stage.layout.window_count)
 }
 
 // Loads what `to_bytes` saved. The table keeps its cells in the list that it's given, so a device
@@ -98,7 +150,7 @@ pub fn Table.from_bytes(take bytes: List<u8>) -> Table fails LoadError {
 
   if not bytes.starts_with(magic) { fail :not_a_table }
   version = bytes.get(4) else fail :damaged
-  if version != format_version { fail :unknown_version(version) }
+  if version != plain_version { fail :unknown_version(version) }
 
   end = bytes.size - checksum_size
   if end < header_size or bytes.load_le32(end) != crc.crc32(0, bytes[..end]) { fail :damaged }
@@ -116,36 +168,58 @@ pub fn Table.from_bytes(take bytes: List<u8>) -> Table fails LoadError {
   values = bytes[header_size..cells_start].load_le64s(value => Int.wrap(value))
   bytes.truncate(end)
   bytes.remove_range(0, cells_start)
-  Table {
-    seed,
-    key_count,
-    values,
-    layout,
-    cells: Cells.from_packed(layout.cell_count(), width, bytes),
-  }
+  cells = Cells.from_packed(layout.cell_count(), width, bytes)
+  Table { seed, key_count, values, body: :plain(Row { layout, cells }) }
 }
 
 // The format at the top of this file. It says nothing of the bits that pad the cells' last byte.
 spec fn Table.is_saved_as(self, bytes: [u8]) -> Bool {
-  cells_start = header_size + @values.size * value_size
+  body_start = header_size + @values.size * value_size
   end = bytes.size - checksum_size
-  end == cells_start + packed_size(@cells.count, @cells.width)
+  end == body_start + @body.byte_size()
     and @is_header(bytes)
     and has_values(bytes, @values)
-    and bytes[cells_start..end] == @cells.packed()
+    and @body.is_saved_as(bytes[body_start..end])
     and bytes.load_le32(end) == crc.crc32(0, bytes[..end])
 }
 
 spec fn Table.is_header(self, bytes: [u8]) -> Bool {
   bytes.size >= header_size
     and bytes[..4] == magic.bytes
-    and bytes[4] == format_version
-    and bytes[5] == @cells.width
     and bytes.load_le64(6) == @seed
     and bytes.load_le32(14) == @key_count
     and bytes.load_le32(18) == @values.size
-    and bytes.load_le32(22) == @layout.segment_size
-    and bytes.load_le32(26) == @layout.window_count
+    and match @body {
+      :plain(row) => bytes[4] == plain_version
+        and bytes[5] == row.cells.width
+        and bytes.load_le32(22) == row.layout.segment_size
+        and bytes.load_le32(26) == row.layout.window_count
+      :weighted(staged) => bytes[4] == weighted_version
+        and bytes[5] == 0
+        and bytes.load_le64(22) == staged.plan.stages.size
+    }
+}
+
+spec fn Body.is_saved_as(self, bytes: [u8]) -> Bool {
+  match self {
+    :plain(row) => bytes == row.cells.packed()
+    :weighted(staged) => has_stages(bytes, staged.plan.stages)
+      and bytes[staged.plan.stages.size * plan.description_size..] == staged.rows()
+  }
+}
+
+spec fn has_stages(bytes: [u8], stages: [Stage]) -> Bool {
+  bytes.size >= stages.size * plan.description_size
+    and every at in 0..stages.size { has_stage(bytes, at * plan.description_size, stages[at]) }
+}
+
+spec fn has_stage(bytes: [u8], start: Int, stage: Stage) -> Bool {
+  0 <= start <= bytes.size - plan.description_size
+    and bytes[start] == Int(stage.role)
+    and bytes[start + 1] == stage.width
+    and bytes.load_le32(start + 2) == stage.first
+    and bytes.load_le32(start + 6) == stage.layout.segment_size
+    and bytes.load_le32(start + 10) == stage.layout.window_count
 }
 
 spec fn has_values(bytes: [u8], values: [Int]) -> Bool {

@@ -4,14 +4,14 @@
 
 import siphash
 
-fn number_at(bytes: [u8], at: Int, size: Int) -> u64 {
+pub fn number_at(bytes: [u8], at: Int, size: Int) -> u64 {
   var number = u64(0)
   for byte in reverse bytes[at..at + size] { number = number * 256 + byte }
   number
 }
 
 // SplitMix64's finalizer.
-fn mix(number: u64) -> u64 {
+pub fn mix(number: u64) -> u64 {
   once = (number ^ (number >> 30)) *% 0xbf58_476d_1ce4_e5b9
   twice = (once ^ (once >> 27)) *% 0x94d0_49bb_1331_11eb
   twice ^ (twice >> 31)

@@ -28,12 +28,14 @@ proof fn fingerprint_cancels(code: u64, print: u64, width: Width) {
 }
 
 proof fn code_is_read(built: Table, equation: Equation, code: u32) {
-  require peeling.is_solved(equation, built.cells, built.layout)
+  require built.body is :plain(row) and peeling.is_solved(equation, row.cells, row.layout)
   require equation.word == u64(code) ^ fingerprint(equation.hash)
-  require code < built.values.size <= 1 << built.cells.width
+  require code < built.values.size
   claim built.value_for(equation.hash) == built.values[code]
 
-  fingerprint_cancels(code, fingerprint(equation.hash), built.cells.width)
+  if built.body is :plain(row) {
+    fingerprint_cancels(code, fingerprint(equation.hash), row.cells.width)
+  }
 }
 
 proof fn every_key_is_right(
@@ -45,8 +47,8 @@ proof fn every_key_is_right(
 ) {
   require not keys.has_conflict(entries), are_codes(codes, built.values, entries)
   require are_hashes(hashed, entries, built.seed), are_equations_for(equations, hashed, codes)
-  require every equation in equations { peeling.is_solved(equation, built.cells, built.layout) }
-  require built.values.size <= 1 << built.cells.width
+  require built.body is :plain(row)
+    and every equation in equations { peeling.is_solved(equation, row.cells, row.layout) }
   claim every at in 0..entries.size {
     built.value_for(keys.hash(entries[at].key, built.seed)) == entries[at].value
   } by {
