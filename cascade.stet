@@ -69,7 +69,7 @@ pub fn solve(ranked: [Ranked], take plan: Plan) -> Cascade? {
   for _ in plan.stages { rows.push(try next_row(ranked, plan.stages, rows)) }
 
   var bytes = List<u8>()
-  bytes.reserve(rows_size(plan.stages) + padding)
+  bytes.reserve(Int(rows_size(plan.stages)) + padding)
   for row in rows {
     bytes.push(row.salt)
     bytes.extend(row.cells.packed())

@@ -163,6 +163,18 @@ test "loading takes room for the values, and none for the cells" {
   expect loaded == built
 }
 
+test "loading a weighted table takes room for the values and stages, and none for the cells" {
+  names = numbered("name", 20_000)
+  built = build(entries_with(names, [19_000, 600, 400]), some_seeds, 32, :weighted)
+  var saved = built.to_bytes()
+  saved.shrink_to_fit()
+
+  var loaded: Table? = none
+  allocated = sim.bytes_allocated(() => { loaded = Table.from_bytes(saved.take()) })
+  expect allocated <= 8 * 3 + 32 * 4
+  expect loaded == built and built.kind() == :weighted
+}
+
 test "bits per key is the size of all that's saved, however long the keys are" {
   names = numbered("long".repeat(each(0, 100)), 1000)
   built = build(entries_of(names, 4), some_seeds, 6)
@@ -180,8 +192,13 @@ fn saved_sample() -> List<u8> {
   build(entries_of(numbered("name", 9), 3), some_seeds, 5).to_bytes()
 }
 
+// It has a stage of each role.
+fn weighted_sample() -> List<u8> {
+  build(entries_with(numbered("name", 600), [594, 3, 3]), some_seeds, 1, :weighted).to_bytes()
+}
+
 test "any flipped bit is refused" {
-  saved = saved_sample()
+  saved = each(saved_sample(), weighted_sample())
   for bit in 0..saved.size * 8 {
     var bytes = copy saved
     bytes[bit / 8] ^= u8(1) << (bit % 8)
@@ -194,7 +211,7 @@ test "any flipped bit is refused" {
 }
 
 test "a table that's cut short or has more after it is refused" {
-  saved = saved_sample()
+  saved = each(saved_sample(), weighted_sample())
   for size in 0..4 { expect Table.from_bytes(saved[..size]) fails :not_a_table }
   for size in 4..saved.size { expect Table.from_bytes(saved[..size]) fails :damaged }
   expect Table.from_bytes(saved + [0]) fails :damaged
@@ -208,6 +225,34 @@ fn with_checksum_mended(take bytes: List<u8>) -> List<u8> {
 test "an impossible header is refused, even with the right checksum" {
   var bytes = saved_sample()
   bytes.store_le32(each(14, 18, 22, 26), each(0, 0xffff_ffff))
+  expect Table.from_bytes(with_checksum_mended(bytes)) fails :damaged
+}
+
+test "an impossible weighted table is refused, even with the right checksum" {
+  var bytes = weighted_sample()
+  expect Table.from_bytes(bytes).kind() == :weighted
+
+  // Its stages are a fingerprint, a filter and two digits.
+  (at, byte) = each(
+    (4, 1),  // The version
+    (5, 1),
+    (17, 0xff),  // The number of keys
+    (18, 2),     // The number of values
+    (22, 3),     // The number of stages
+    (22, 0xff),
+    (29, 0xff),
+    (54, 3),   // The fingerprint's role
+    (55, 33),  // Its width
+    (55, 2),
+    (64, 0),  // Its number of windows
+    (68, 0),  // The filter's role
+    (68, 2),
+    (70, 1),  // Its first rank
+    (98, 0),  // The last digit's first rank
+    (98, 2),
+  )
+
+  bytes[at] = u8(byte)
   expect Table.from_bytes(with_checksum_mended(bytes)) fails :damaged
 }
 
@@ -242,6 +287,7 @@ const saved_with_windows: [u8] = embed "golden/version_1_windows.keyl"
 test "a table of many windows that was saved in version 1 still gives its answers" {
   loaded = Table.from_bytes(saved_with_windows)
   expect loaded.seed == 0xfedc_ba98_7654_3210 and loaded.key_count == 20_000
+  expect loaded.kind() == :plain
   for i, name in numbered("name", 20_000) { expect loaded.get(name) == i % 3 }
 
   strangers = numbered("stranger", 1000)
@@ -249,6 +295,11 @@ test "a table of many windows that was saved in version 1 still gives its answer
   for name in strangers {
     expect loaded.get(name) == version_1.get(saved_with_windows, name)
   }
+}
+
+test "a plain table is built byte for byte as the first release built it" {
+  built = build(entries_of(numbered("name", 20_000), 3), [0xfedc_ba98_7654_3210], 1)
+  expect built.to_bytes() == saved_with_windows
 }
 
 type ValueCount = Int where 1 <= it <= 300
@@ -360,6 +411,7 @@ test "each key returns its value from a weighted table, also on a device that kn
   expect entries.all(entry => built.get(entry.key) == entry.value)
 
   saved = built.to_bytes()
+  expect Table.from_bytes(saved) == built
   for entry in entries[..300] { expect version_2.get(saved, entry.key) == entry.value }
   for name in numbered("stranger", 100) { expect version_2.get(saved, name) == built.get(name) }
 }

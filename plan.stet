@@ -13,8 +13,8 @@
 import ./cells { packed_size }
 import ./layout { KeyCount, Layout, max_keys }
 
-// A key that a `fingerprint` stage doesn't match is a stranger, and one that a `filter` doesn't
-// match has the rank `first`.
+// A role is saved as its position here. A key that a `fingerprint` stage doesn't match is a
+// stranger, and one that a `filter` doesn't match has the rank `first`.
 pub type Role = fingerprint | filter | digit
 
 pub type StageWidth = Int where 0 <= it <= 32
@@ -124,6 +124,7 @@ fn stage_for(role: Role, first: KeyCount, width: StageWidth, key_count: KeyCount
 }
 
 // The bytes that some stages add to a saved table.
-pub fn byte_size(stages: [Stage]) -> Int { stages.size * description_size + rows_size(stages) }
+pub fn byte_size(stages: [Stage]) -> i128 { stages.size * description_size + rows_size(stages) }
 
-pub fn rows_size(stages: [Stage]) -> Int { stages.sum(stage => stage.row_size()) }
+// A damaged table could describe more rows than an Int can add up.
+pub fn rows_size(stages: [Stage]) -> i128 { stages.sum(stage => i128(stage.row_size())) }

@@ -56,7 +56,7 @@ LoadError is Shown {
   fn text(self) -> Text {
     match self {
       :not_a_table => "these bytes aren't a saved table"
-      :unknown_version(version) => "the table is in version {version} of the format, and only version {plain_version} can be read"
+      :unknown_version(version) => "the table is in version {version} of the format, and only versions {plain_version} and {weighted_version} can be read"
       :damaged => "the saved table is damaged or incomplete"
     }
   }
@@ -69,7 +69,7 @@ pub fn Table.byte_size(self) -> Int { size_with(@values.size, @body.byte_size())
 fn Body.byte_size(self) -> Size {
   match self {
     :plain(row) => packed_size(row.cells.count, row.cells.width)
-    :weighted(staged) => plan.byte_size(staged.plan.stages)
+    :weighted(staged) => Int(plan.byte_size(staged.plan.stages))
   }
 }
 
@@ -150,26 +150,76 @@ pub fn Table.from_bytes(take bytes: List<u8>) -> Table fails LoadError {
 
   if not bytes.starts_with(magic) { fail :not_a_table }
   version = bytes.get(4) else fail :damaged
-  if version != plain_version { fail :unknown_version(version) }
+  if version != plain_version and version != weighted_version { fail :unknown_version(version) }
 
   end = bytes.size - checksum_size
   if end < header_size or bytes.load_le32(end) != crc.crc32(0, bytes[..end]) { fail :damaged }
 
-  width = Width.of(bytes[5]) else fail :damaged
   seed = bytes.load_le64(6)
   key_count = KeyCount.of(bytes.load_le32(14)) else fail :damaged
   value_count = Int(bytes.load_le32(18))
-  layout = Layout.of(bytes.load_le32(22), bytes.load_le32(26)) else fail :damaged
-  if value_count > key_count or code_width(value_count) > width { fail :damaged }
+  body_start = header_size + value_count * value_size
+  if value_count > key_count or body_start > end { fail :damaged }
 
-  cells_start = header_size + value_count * value_size
-  if cells_start + packed_size(layout.cell_count(), width) != end { fail :damaged }
-
-  values = bytes[header_size..cells_start].load_le64s(value => Int.wrap(value))
+  values = bytes[header_size..body_start].load_le64s(value => Int.wrap(value))
   bytes.truncate(end)
-  bytes.remove_range(0, cells_start)
-  cells = Cells.from_packed(layout.cell_count(), width, bytes)
-  Table { seed, key_count, values, body: :plain(Row { layout, cells }) }
+  body = if version == plain_version {
+    load_plain(bytes, body_start, value_count)
+  } else {
+    load_weighted(bytes, body_start, value_count)
+  }
+
+  Table { seed, key_count, values, body: body else fail :damaged }
+}
+
+// Like `load_weighted`, this takes a saved table without its checksum.
+fn load_plain(take bytes: List<u8>, body_start: Size, value_count: KeyCount) -> Body? {
+  proved require header_size <= body_start <= bytes.size
+
+  width = try Width.of(bytes[5])
+  layout = try Layout.of(bytes.load_le32(22), bytes.load_le32(26))
+  if code_width(value_count) > width { return none }
+  if body_start + packed_size(layout.cell_count(), width) != bytes.size { return none }
+
+  bytes.remove_range(0, body_start)
+  :plain(Row { layout, cells: Cells.from_packed(layout.cell_count(), width, bytes) })
+}
+
+fn load_weighted(take bytes: List<u8>, body_start: Size, value_count: KeyCount) -> Body? {
+  proved require header_size <= body_start <= bytes.size
+
+  stage_count = try Size.of(bytes.load_le64(22))
+  rows_start = body_start + stage_count * plan.description_size
+  if bytes[5] != 0 or rows_start > bytes.size { return none }
+
+  planned = try Plan.of(try load_stages(bytes[body_start..], stage_count), value_count)
+  if plan.rows_size(planned.stages) != bytes.size - rows_start { return none }
+
+  bytes.remove_range(0, rows_start)
+  :weighted(Cascade.from_rows(planned, bytes))
+}
+
+fn load_stages(bytes: [u8], stage_count: Size) -> List<Stage>? {
+  proved require stage_count * plan.description_size <= bytes.size
+
+  var stages = List<Stage>()
+  stages.reserve(stage_count)
+  for at in 0..stage_count {
+    stages.push(try load_stage(bytes, at * plan.description_size))
+  }
+
+  stages
+}
+
+fn load_stage(bytes: [u8], start: Size) -> Stage? {
+  proved require start + plan.description_size <= bytes.size
+
+  Stage {
+    role: try plan.Role.all.get(bytes[start]),
+    width: try plan.StageWidth.of(bytes[start + 1]),
+    first: bytes.load_le32(start + 2),
+    layout: try Layout.of(bytes.load_le32(start + 6), bytes.load_le32(start + 10)),
+  }
 }
 
 // The format at the top of this file. It says nothing of the bits that pad the cells' last byte.

@@ -27,7 +27,7 @@ pub fn saved_size(counts: [Int], fingerprint_bits: FingerprintBits = 0, kind: Ki
 
   value_count = counts.count(count => count > 0)
   if kind == :weighted and weighted_plan(counts, fingerprint_bits) is some(planned) {
-    return size_with(value_count, plan.byte_size(planned.stages))
+    return size_with(value_count, Int(plan.byte_size(planned.stages)))
   }
 
   size_with(value_count, plain_cells_size(key_count, value_count, fingerprint_bits))
