@@ -56,7 +56,7 @@ test "long keys that differ in just one byte each get their own value" {
 }
 
 test "a table of no keys accepts nothing" (key: List<u8>, bits: FingerprintBits) {
-  built = build([], some_seeds, bits)
+  built = build([], some_seeds, bits, each(Kind.all))
   expect built.get(key) is none and built.false_accept_chance() == 0.0
 }
 
@@ -82,7 +82,7 @@ test "it uses the first seed that doesn't stall, and fails if they all do" {
 }
 
 test "it needs a seed" {
-  expect build([Entry { key: "heron", value: 1 }], []) fails :no_seeds
+  expect build([Entry { key: "heron", value: 1 }], [], 0, each(Kind.all)) fails :no_seeds
 }
 
 test "a key with two values is refused, and the failure says where" {
@@ -428,4 +428,96 @@ test "if weighting would save nothing, the table is the plain one" {
 test "a table is plain unless a weighted one is asked for" {
   names = numbered("name", 1000)
   expect build(entries_with(names, [990, 10]), some_seeds).kind() == :plain
+}
+
+test "a weighted build reports a conflict as a plain one does" {
+  entries = [("a", 1), ("b", 1), ("c", 2), ("b", 2)].map(((key, value)) => Entry { key, value })
+  expect build(entries, some_seeds, 0, :weighted) fails :conflict(Conflict { first: 1, second: 3 })
+}
+
+fn weighted_size(entries: [Entry], seeds: [u64]) -> Int {
+  build(entries, seeds, 0, :weighted).to_bytes().size
+}
+
+test "a weighted table's size doesn't depend on repeats, order, long names or seeds" {
+  set_time_limit(120s)
+  size = saved_size([99_000, 1000], 0, :weighted)
+  expect saved_size([1000, 0, 99_000], 0, :weighted) == size
+
+  names = numbered("name", 100_000)
+  var entries = entries_with(names, [99_000, 1000])
+  expect weighted_size(entries, some_seeds) == size
+  expect weighted_size(entries + entries[99_000..].repeat(199), some_seeds) == size
+  expect weighted_size(entries, some_seeds.map(seed => seed + 10)) == size
+
+  longer = names.map(name => name + "x".repeat(100))
+  expect weighted_size(entries_with(longer, [99_000, 1000]), some_seeds) == size
+
+  var rng = random.new(1)
+  rng.shuffle(edit entries)
+  expect weighted_size(entries, some_seeds) == size
+}
+
+test "strangers are accepted by a weighted table as often as it says, and get one of its values" {
+  names = numbered("name", 5000)
+  (bits, chance) = each((0, 1.0), (1, 0.5), (8, 0.00390625), (32, 2.0.powi(-32)))
+  built = build(entries_with(names, [4500, 300, 100, 50, 50]), some_seeds, bits, :weighted)
+  expect built.kind() == :weighted
+  expect (built.false_accept_chance() / chance - 1.0).abs() < 0.00001
+  expect built.bits_per_key() == F64(built.to_bytes().size * 8) / 5000.0
+
+  answers = numbered("stranger", 50_000).filter_map(name => built.get(name))
+  deviation = (50_000.0 * chance * (1.0 - chance)).sqrt()
+  expect (F64(answers.size) - 50_000.0 * chance).abs() <= 4.0 * deviation
+  expect answers.all(value => 0 <= value < 5)
+}
+
+// Whether a key gets past the first stage of a table, if that's a filter.
+fn is_matched(built: Table, key: [u8]) -> Bool {
+  :weighted(staged) = built.body else panic("the table is weighted")
+  filter = staged.plan.stages[0]
+  rows = copy staged.rows()[..filter.row_size()]
+  plan_alone = Plan.of([Stage { ..filter, role: :fingerprint }], 1) else panic("it has one value")
+  Cascade.from_rows(plan_alone, rows).rank_of(keys.hash(key, built.seed)) is not none
+}
+
+test "a weighted table uses the first seed that doesn't stall, and fails if they all do" {
+  // Hardly any seed stalls by chance. So the common names are picked to get past the filter of
+  // seeds 1 and 2, which leaves too many for the next stage.
+  names = numbered("name", 20_000)
+  probes = [u64(1), 2].map(seed => build(entries_with(names, [10, 1000]), [seed], 0, :weighted))
+  picked = probes.flat_map(probe => names[10..].filter(name => is_matched(probe, name))[..200])
+  chosen = names[..10] + Set.of(picked + numbered("other", 1000)).keys()[..1000]
+  entries = entries_with(chosen, [10, 1000])
+
+  expect build(entries, [1, 2], 0, :weighted) fails :every_seed_stalled
+  built = build(entries, [2, 1, 4, 3], 0, :weighted)
+  expect built.seed == 4 and built.kind() == :weighted
+  for entry in entries { expect built.get(entry.key) == entry.value }
+}
+
+// It has a stage of each role, and was saved by the first release that had weighted tables. Don't
+// make it again from later code.
+const saved_weighted: [u8] = embed "golden/version_2.keyl"
+
+test "a table that was saved in version 2 still gives its answers" {
+  loaded = Table.from_bytes(saved_weighted)
+  expect loaded.kind() == :weighted and loaded.seed == 0xfedc_ba98_7654_3210
+
+  names = numbered("name", 25_000)
+  for entry in entries_with(names, [500, 22_000, 500, 1400, 300, 290, 10]) {
+    expect loaded.get(entry.key) == entry.value
+  }
+
+  for name in numbered("stranger", 1000) {
+    expect loaded.get(name) == version_2.get(saved_weighted, name)
+  }
+}
+
+test "a weighted table says that it's in a version that earlier releases don't know" {
+  var bytes = weighted_sample()
+  expect bytes[..5] == "KEYL".bytes + [2]
+
+  bytes[4] = 3
+  expect Table.from_bytes(with_checksum_mended(bytes)) fails :unknown_version(3)
 }
