@@ -215,7 +215,7 @@ spec fn is_knot(knot: [Int], entries: [Entry], seed: u64, layout: Layout) -> Boo
 
 // Returns the value of a key that the table was built with. For any other key it returns either
 // none or one of the table's values.
-pub fn Table.get(self, key: [u8]) -> Int? {
+pub inline fn Table.get(self, key: [u8]) -> Int? {
   claim never panics
   claim never allocates
   claim if result is some(value) { @values.has(value) }
