@@ -28,11 +28,40 @@ pub const description_size = 14
 pub fn Stage.row_size(self) -> Size { 1 + packed_size(@layout.cell_count(), @width) }
 
 pub type Plan { pub readonly stages: List<Stage>, pub readonly value_count: KeyCount }
+  claim is_complete(@stages, @value_count)
 
-// Returns none unless the stages' digits lead to each of the values, and to nothing else.
+// The stages' digits lead to each of the values, and to nothing else.
+pub spec fn is_complete(stages: [Stage], value_count: Int) -> Bool {
+  is_orderly(stages, value_count) and count_ranks(stages) == value_count
+}
+
+spec fn is_orderly(stages: [Stage], value_count: Int) -> Bool {
+  every at in 0..stages.size {
+    stages[at].first < count_ranks(stages[..at]) <= value_count
+      and (at == 0
+        or (stages[at - 1].first <= stages[at].first and stages[at].role != :fingerprint))
+  }
+}
+
+// How many ranks a lookup may have when it has been through some stages.
+pub spec fn count_ranks(stages: [Stage]) -> Int {
+  last = stages.last() else return 1
+  before = count_ranks(stages[..stages.size - 1])
+  if last.role == :digit { last.first + (before - last.first) * (1 << last.width) } else { before }
+}
+
 pub fn Plan.of(take stages: List<Stage>, value_count: KeyCount) -> Plan? {
-  var first = 0, rank_count = 1
+  claim never panics
+  claim (result is not none) == is_complete(old stages, value_count)
+  claim if result is some(checked) {
+    checked.stages == old stages and checked.value_count == value_count
+  }
+
+  var first = 0, rank_count = i128(1)
   for at, stage in stages {
+    invariant rank_count == count_ranks(stages[..at]) and is_orderly(stages[..at], value_count)
+    invariant first == if at == 0 { 0 } else { stages[at - 1].first }
+
     if stage.first < first or stage.first >= rank_count or rank_count > value_count { return none }
     if stage.role == :fingerprint and at > 0 { return none }
 
@@ -46,13 +75,22 @@ pub fn Plan.of(take stages: List<Stage>, value_count: KeyCount) -> Plan? {
 }
 
 pub fn Plan.fingerprint_bits(self) -> StageWidth {
+  claim result == fingerprint_width(@stages)
+
   if @stages.first() is some(stage) and stage.role == :fingerprint { stage.width } else { 0 }
+}
+
+spec fn fingerprint_width(stages: [Stage]) -> Int {
+  if stages.size > 0 and stages[0].role == :fingerprint { stages[0].width } else { 0 }
 }
 
 // `counts` has the number of keys for each value, by rank. A saved table holds its plan, so how
 // it's chosen is free to change.
 pub fn Plan.for_counts(counts: [Int], fingerprint_bits: StageWidth) -> Plan {
   require counts.size > 0, every count in counts { count > 0 }, counts.sum() <= max_keys
+  claim never panics
+  claim terminates
+  claim result.value_count == counts.size and result.fingerprint_bits() == fingerprint_bits
 
   var stages = List<Stage>(), keys_left = counts.sum()
   if fingerprint_bits > 0 {
@@ -63,10 +101,21 @@ pub fn Plan.for_counts(counts: [Int], fingerprint_bits: StageWidth) -> Plan {
   // as if there were no others, and its last value then shares its code with all that are rarer.
   var open = 1, run_end = 0
   for rank, count in counts {
+    invariant keys_left == counts[rank..].sum() and rank <= run_end <= counts.size
+    invariant open == 1 or 1 < open <= run_end - rank
+    invariant count_ranks(stages) == min(rank + open, counts.size)
+      and is_orderly(stages, counts.size)
+    invariant every stage in stages { stage.first <= rank }
+    invariant fingerprint_width(stages) == fingerprint_bits
+
     if rank == run_end { run_end = end_of_run(counts, rank, keys_left) }
 
+    spec was_open = open
     var width = 0
     while 2 * open <= run_end - rank and not deserves_code(count, open, keys_left) {
+      invariant 0 <= width <= 31 and open == was_open * (1 << width) and 1 <= open <= run_end - rank
+      decreases run_end - open
+
       open *= 2
       width += 1
     }
@@ -92,8 +141,15 @@ fn deserves_code(count: KeyCount, open: KeyCount, keys_left: KeyCount) -> Bool {
 // A run ends with the first value that has twice the keys of all the rarer ones together, which is
 // where a filter starts to save room.
 fn end_of_run(counts: [Int], start: Size, keys_from_start: KeyCount) -> Size {
+  proved require start < counts.size and keys_from_start == counts[start..].sum()
+  proved require every count in counts { count > 0 }
+  claim never panics
+  claim start < result <= counts.size
+
   var keys_left = keys_from_start
   for rank in start..counts.size {
+    invariant keys_left == counts[rank..].sum()
+
     if deserves_code(counts[rank], 1, keys_left) { return rank + 1 }
     keys_left -= counts[rank]
   }
@@ -103,8 +159,14 @@ fn end_of_run(counts: [Int], start: Size, keys_from_start: KeyCount) -> Size {
 
 // The stages that tell one value's keys from all the rarer ones in the least room.
 fn smallest_split(rank: KeyCount, common: KeyCount, rare: KeyCount) -> List<Stage> {
+  proved require common + rare <= max_keys
+  claim never panics
+  claim is_split(result, rank)
+
   var best: List<Stage> = [stage_for(:digit, rank, 1, common + rare)]
   for width in 1..=32 {
+    invariant is_split(best, rank)
+
     // The size is fixed before anyone knows how many keys the filter will match by chance, so the
     // digit has room for four standard deviations more than usual. Any more might stall it.
     expected = common.ceil_div(1 << width)
@@ -117,6 +179,14 @@ fn smallest_split(rank: KeyCount, common: KeyCount, rare: KeyCount) -> List<Stag
   }
 
   best
+}
+
+// A digit of one bit, perhaps after a filter.
+spec fn is_split(stages: [Stage], rank: Int) -> Bool {
+  (stages.size == 1 or (stages.size == 2 and stages[0].role == :filter))
+    and stages[stages.size - 1].role == :digit
+    and stages[stages.size - 1].width == 1
+    and every stage in stages { stage.first == rank }
 }
 
 fn stage_for(role: Role, first: KeyCount, width: StageWidth, key_count: KeyCount) -> Stage {

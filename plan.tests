@@ -40,6 +40,7 @@ test "stages that are out of order, or that no key would reach, aren't a plan" {
   expect Plan.of([split, rest, split], 6) is none
   expect Plan.of([split, stage_for(:digit, 2, 1, 9)], 2) is none
   expect Plan.of(List.filled(3, stage_for(:digit, 0, 32, 9)), max_keys) is none
+  expect Plan.of([stage_for(:digit, 0, 31, 9), stage_for(:digit, 0, 32, 9)], max_keys) is none
 }
 
 // Shannon's bound, which no table can beat.
