@@ -1,12 +1,14 @@
 // Fills the rows of a weighted table's stages, and follows a key through them to its value's rank.
 // plan.stet says what the stages are for.
 
+part proofs/cascade
+
 import splitmix
 import ./cells { Cells, padding, read_cell }
 import ./keys { fingerprint }
 import ./layout { max_keys }
 import ./peeling { Equation }
-import ./plan { Plan, Stage, rows_size }
+import ./plan { Plan, Stage, StageWidth, rows_size }
 
 // Up to one peeling in ten stalls, and a table may have dozens of stages. So each stage gets this
 // many tries, or most seeds would fail.
@@ -18,22 +20,34 @@ pub data Ranked { hash: u64, rank: u32 }
 // All of the rows share one list, so that a table can be loaded without moving them to others.
 pub type Cascade { pub readonly plan: Plan, bytes: List<u8> }
   where bytes.size == rows_size(plan.stages) + padding
+  // The padding stays empty, so two cascades with the same plan and rows are equal.
+  claim every at in @bytes.size - padding..@bytes.size { @bytes[at] == 0 }
 
 data Row { salt: u8, cells: Cells }
 
-pub fn Cascade.from_rows(take plan: Plan, take bytes: List<u8>) -> Cascade {
-  require bytes.size == rows_size(plan.stages)
+pub fn Cascade.from_rows(take planned: Plan, take bytes: List<u8>) -> Cascade {
+  require bytes.size == rows_size(planned.stages)
+  claim result.plan == old planned and result.rows() == old bytes
 
   bytes.grow_by(padding, 0)
-  Cascade { plan, bytes }
+  Cascade { plan: planned, bytes }
 }
 
 pub fn Cascade.rows(self) -> [u8] { @bytes[..@bytes.size - padding] }
 
 // Returns the rank that a key was solved for. A stranger gets some rank, or none.
 pub fn Cascade.rank_of(self, key_hash: u64) -> Int? {
+  claim never panics
+  claim result == @rank_from(0, 0, key_hash)
+  claim if result is some(rank) { 0 <= rank < @plan.value_count }
+
   var rank = 0, start = 0
   for at, stage in @plan.stages {
+    invariant start == row_start(@plan.stages, at)
+    invariant 0 <= rank < plan.count_ranks(@plan.stages[..at])
+    invariant @rank_from(at, rank, key_hash) == @rank_from(0, 0, key_hash)
+
+    proof unfold @rank_from(at, rank, key_hash)
     if rank < stage.first { break }
 
     hash = stage_hash(key_hash, at, @bytes[start])
@@ -44,6 +58,7 @@ pub fn Cascade.rank_of(self, key_hash: u64) -> Int? {
       ^ read_cell(packed, c, stage.width)
       ^ cells.low_bits(fingerprint(hash), stage.width)
 
+    prove word == @word_at(at, key_hash) and word < 1 << stage.width
     match stage.role {
       :fingerprint => if word != 0 { return none }
       :filter => if word != 0 { return Int(stage.first) }
@@ -62,43 +77,118 @@ fn stage_hash(key_hash: u64, at: Size, salt: u8) -> u64 {
 }
 
 // Returns none if some stage stalls with every salt.
-pub fn solve(ranked: [Ranked], take plan: Plan) -> Cascade? {
-  require ranked.size <= max_keys
+pub fn solve(ranked: [Ranked], take planned: Plan) -> Cascade? {
+  require ranked.size <= max_keys, every key in ranked { key.rank < planned.value_count }
+  require rows_size(planned.stages) <= 1 << 40
+  claim never panics
+  claim terminates
+  claim if result is some(solved) {
+    solved.plan == old planned
+      and every key in ranked { solved.rank_from(0, 0, key.hash) == Int(key.rank) }
+  }
 
   var rows = List<Row>()
-  for _ in plan.stages { rows.push(try next_row(ranked, plan.stages, rows)) }
+  for at in 0..planned.stages.size {
+    invariant rows.size == at and fit(rows, planned.stages)
+    invariant every key in ranked { is_served(key, planned.stages, rows) }
+
+    rows.push(try next_row(ranked, planned, rows))
+  }
+
+  bytes = packed_rows(rows, planned.stages)
+  solved = Cascade.from_rows(planned, bytes)
+  prove has_rows(solved.bytes, rows, solved.plan.stages)
+  prove every key in ranked { solved.rank_from(0, 0, key.hash) == Int(key.rank) } by {
+    entry_rank_is_in_range(solved.plan, 0, key.rank)
+    key_ends_right(solved, rows, key, 0)
+  }
+
+  solved
+}
+
+fn packed_rows(rows: [Row], stages: [Stage]) -> List<u8> {
+  proved require rows.size == stages.size and fit(rows, stages) and rows_size(stages) <= 1 << 40
+  claim result.size == rows_size(stages) and has_rows(result, rows, stages)
 
   var bytes = List<u8>()
-  bytes.reserve(Int(rows_size(plan.stages)) + padding)
-  for row in rows {
+  bytes.reserve(Int(rows_size(stages)) + padding)
+  for at, row in rows {
+    invariant bytes.size == row_start(stages, at) and has_rows(bytes, rows[..at], stages)
+
     bytes.push(row.salt)
     bytes.extend(row.cells.packed())
   }
 
-  Cascade.from_rows(plan, bytes)
+  bytes
 }
 
 // Solves the stage that comes after those that have rows.
-fn next_row(ranked: [Ranked], stages: [Stage], rows: [Row]) -> Row? {
-  at = rows.size
-  stage = stages[at]
-  for salt in u8(0)..salt_count {
-    var equations = ranked.filter_map(key => {
-      if is_held(key, stages, rows) { equation_for(key, stages, at, salt) } else { none }
-    })
+fn next_row(ranked: [Ranked], planned: Plan, rows: [Row]) -> Row? {
+  proved require ranked.size <= max_keys and every key in ranked { key.rank < planned.value_count }
+  proved require rows.size < planned.stages.size and fit(rows, planned.stages)
+  claim if result is some(row) {
+    row.cells.count == planned.stages[rows.size].layout.cell_count()
+      and row.cells.width == planned.stages[rows.size].width
+      and every key in ranked {
+        if needs_equation(key, planned.stages, rows, rows.size) {
+          row.word(planned.stages[rows.size], rows.size, key.hash)
+            == wanted_word(planned.stages, rows.size, key.rank)
+        }
+      }
+  }
 
-    // Peeling is much faster in order of the hashes, and their top bits are enough for that.
-    equations.sort_by_int(equation => Int(equation.hash >> 48))
-    if peeling.solve(equations, stage.layout, stage.width) is some(solved) {
-      return Row { salt, cells: solved }
+  stage = planned.stages[rows.size]
+  for salt in u8(0)..salt_count {
+    equations = equations_for(ranked, planned, rows, salt)
+    row = Row { salt, cells: peeling.solve(equations, stage.layout, stage.width) else continue }
+    prove every key in ranked {
+      if needs_equation(key, planned.stages, rows, rows.size) {
+        row.word(stage, rows.size, key.hash) == wanted_word(planned.stages, rows.size, key.rank)
+      }
+    } by {
+      if equations.find_where(
+        equation => is_equation_for(equation, key, planned.stages, rows.size, salt)
+      ) is some(k) {
+        gives_wanted_word(row, equations[k], key, planned.stages, rows.size)
+      }
     }
+
+    return row
   }
 
   none
 }
 
+fn equations_for(ranked: [Ranked], planned: Plan, rows: [Row], salt: u8) -> List<Equation> {
+  proved require every key in ranked { key.rank < planned.value_count }
+  proved require rows.size < planned.stages.size and fit(rows, planned.stages)
+  claim result.size <= ranked.size
+  claim every key in ranked {
+    if needs_equation(key, planned.stages, rows, rows.size) {
+      any equation in result {
+        is_equation_for(equation, key, planned.stages, rows.size, salt)
+      }
+    }
+  }
+
+  var equations = ranked.filter_map(key => {
+    if is_held(key, planned.stages, rows) {
+      equation_for(key, planned, rows.size, salt)
+    } else {
+      none
+    }
+  })
+
+  // Peeling is much faster in order of the hashes, and their top bits are enough for that.
+  equations.sort_by_int(equation => Int(equation.hash >> 48))
+  equations
+}
+
 // Whether the stage after those that have rows needs an equation for a key.
 fn is_held(key: Ranked, stages: [Stage], rows: [Row]) -> Bool {
+  proved require rows.size < stages.size and fit(rows, stages)
+  claim result == needs_equation(key, stages, rows, rows.size)
+
   at = rows.size
   if key.rank < stages[at].first or is_filtered(key, stages[at]) { return false }
   if at == 0 or not is_filtered(key, stages[at - 1]) { return true }
@@ -107,31 +197,48 @@ fn is_held(key: Ranked, stages: [Stage], rows: [Row]) -> Bool {
   row = rows[at - 1]
   hash = stage_hash(key.hash, at - 1, row.salt)
   [a, b, c] = stages[at - 1].layout.cells_of(hash)
-  row.cells.get(a) ^ row.cells.get(b) ^ row.cells.get(c) == row.cells.truncate(fingerprint(hash))
+  word =
+    row.cells.get(a) ^ row.cells.get(b) ^ row.cells.get(c) ^ row.cells.truncate(fingerprint(hash))
+  prove word == row.word(stages[at - 1], at - 1, key.hash)
+  word == 0
 }
 
 fn is_filtered(key: Ranked, stage: Stage) -> Bool {
   stage.role == :filter and key.rank == stage.first
 }
 
-fn equation_for(key: Ranked, stages: [Stage], at: Size, salt: u8) -> Equation {
+fn equation_for(key: Ranked, planned: Plan, at: Size, salt: u8) -> Equation {
+  proved require at < planned.stages.size
+    and planned.stages[at].first <= key.rank < planned.value_count
+  claim never panics
+  claim is_equation_for(result, key, planned.stages, at, salt)
+
   hash = stage_hash(key.hash, at, salt)
-  stage = stages[at]
+  stage = planned.stages[at]
+  proof entry_rank_is_in_range(planned, at + 1, key.rank)
 
   // The digit is the low bits of this, which are all that the cells keep.
   branch = if stage.role == :digit {
-    rank_on_entry(stages, at + 1, key.rank) - stage.first
+    rank_on_entry(planned.stages, at + 1, key.rank) - stage.first
   } else {
     0
   }
 
-  Equation { hash, word: u64(branch) ^ fingerprint(hash) }
+  equation = Equation { hash, word: u64(branch) ^ fingerprint(hash) }
+  proof asks_for_wanted_word(equation, u64(branch), key, planned.stages, at, salt)
+  equation
 }
 
 // The rank that a lookup has to have when it enters a stage, to end with `final_rank`.
 fn rank_on_entry(stages: [Stage], at: Size, final_rank: u32) -> Int {
+  proved require at <= stages.size
+  claim never panics
+  claim result == entry_rank(stages, at, final_rank) and 0 <= result <= final_rank
+
   var rank = Int(final_rank)
   for later in reverse at..stages.size {
+    invariant rank == entry_rank(stages, later, final_rank) and 0 <= rank <= final_rank
+
     stage = stages[later]
     if stage.role == :digit and rank >= stage.first {
       rank = stage.first + ((rank - stage.first) >> stage.width)

@@ -98,7 +98,7 @@ inline fn flip_bits(edit bytes: [u8], first_bit: Size, flips: u64) {
 // What a cell holds, worked out one bit at a time.
 pub spec fn Cells.cell(self, index: Int) -> u64 { number_at(@bytes, index * @width, @width) }
 
-spec fn number_at(bytes: [u8], first_bit: Int, width: Int) -> u64 {
+pub spec fn number_at(bytes: [u8], first_bit: Int, width: Int) -> u64 {
   opaque
 
   require 0 <= width <= 64
