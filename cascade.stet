@@ -78,8 +78,8 @@ fn stage_hash(key_hash: u64, at: Size, salt: u8) -> u64 {
 
 // Returns none if some stage stalls with every salt.
 pub fn solve(ranked: [Ranked], take planned: Plan) -> Cascade? {
-  require ranked.size <= max_keys, every key in ranked { key.rank < planned.value_count }
-  require rows_size(planned.stages) <= 1 << 40
+  proved require ranked.size <= max_keys and every key in ranked { key.rank < planned.value_count }
+  proved require rows_size(planned.stages) <= 1 << 40
   claim never panics
   claim terminates
   claim if result is some(solved) {

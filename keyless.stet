@@ -46,14 +46,18 @@ pub type Table {
   body: Body,
 }
   // `from_bytes` asks for these, so no table can be saved that it would refuse.
-  claim @values.size <= @key_count and match @body {
-    :plain(row) => code_width(@values.size) <= row.cells.width
-    :weighted(staged) => staged.plan.value_count == @values.size
-  }
+  claim @values.size <= @key_count and @body.suits(@values.size)
 
 type Body = plain(Row) | weighted(Cascade)
 
 type Row { layout: Layout, cells: Cells } where cells.count == layout.cell_count()
+
+spec fn Body.suits(self, value_count: KeyCount) -> Bool {
+  match self {
+    :plain(row) => code_width(value_count) <= row.cells.width
+    :weighted(staged) => staged.plan.value_count == value_count
+  }
+}
 
 pub fn Table.kind(self) -> Kind {
   match @body {
@@ -125,18 +129,18 @@ pub fn build(
     keys.is_earliest_conflict(entries, found.first, found.second)
   }
 
-  claim if kind == :plain {
-    (fails :every_seed_stalled) == (is_peeled and every seed in seeds { stalls(entries, seed) })
-  }
+  claim (fails :every_seed_stalled)
+    == (is_peeled and every seed in seeds { stalls(entries, seed, fingerprint_bits, kind) })
 
   // The seed that's used is the first that doesn't stall.
-  claim if succeeds and kind == :plain {
-    seeds.has(result.seed) and not stalls(entries, result.seed)
+  claim if succeeds {
+    seeds.has(result.seed) and not stalls(entries, result.seed, fingerprint_bits, kind)
   }
 
-  claim if succeeds and kind == :plain {
+  claim if succeeds {
     any at in 0..seeds.size {
-      seeds[at] == result.seed and every earlier in 0..at { stalls(entries, seeds[earlier]) }
+      seeds[at] == result.seed
+        and every earlier in 0..at { stalls(entries, seeds[earlier], fingerprint_bits, kind) }
     }
   }
 
@@ -146,7 +150,7 @@ pub fn build(
   (values, codes) = assign_codes(entries)
   for tried, seed in seeds {
     invariant tried == 0 or not keys.has_conflict(entries)
-    invariant kind == :weighted or every earlier in 0..tried { stalls(entries, seeds[earlier]) }
+    invariant every earlier in 0..tried { stalls(entries, seeds[earlier], fingerprint_bits, kind) }
 
     built = (table_for(entries, values, codes, seed, fingerprint_bits, kind) catch found {
       fail :conflict(found)
@@ -173,12 +177,39 @@ fn table_for(
   fingerprint_bits: FingerprintBits,
   kind: Kind,
 ) -> Table? fails Conflict {
+  proved require entries.size <= max_keys and are_codes(codes, values, entries)
+  proved require are_values_of(values, entries)
+  claim never panics
+  claim terminates
+  claim fails == keys.has_conflict(entries)
+  claim if fails Conflict { first, second } { keys.is_earliest_conflict(entries, first, second) }
+  claim if succeeds and kind == :plain { (result is none) == has_knot(entries, seed) }
+  claim if succeeds and result is some(built) {
+    built.seed == seed
+      and built.key_count == keys.count_keys(entries)
+      and are_values_of(built.values, entries)
+      and every entry in entries { built.value_for(keys.hash(entry.key, seed)) == entry.value }
+  }
+
+  claim if succeeds and result is some(built) and kind == :plain {
+    built.body is :plain(row)
+      and row.layout == Layout.for_keys(built.key_count)
+      and row.cells.width == code_width(built.values.size) + fingerprint_bits
+  }
+
   hashed = keys.without_repeats(entries, key => keys.hash(key, seed))
   proof no_more_values_than_keys(values, entries, hashed)
   if kind == :weighted {
     counts = count_by_code(hashed, codes, values.size)
-    if weighted_plan(counts, fingerprint_bits) is some(planned) {
-      return weighted_table(hashed, codes, values, counts, planned, seed)
+    proof every_code_is_counted(counts, values, entries, codes, hashed)
+    if weighted_plan(rank_counts(counts), fingerprint_bits) is some(planned) {
+      weighted = try weighted_table(hashed, codes, values, counts, planned, seed)
+      proof {
+        same_values(weighted.values, values, entries)
+        every_entry_is_right(weighted, values, entries, codes, hashed)
+      }
+
+      return weighted
     }
   }
 
@@ -187,12 +218,30 @@ fn table_for(
   proof same_knots(entries, seed, hashed, equations, layout)
   cells = try peeling.solve(equations, layout, code_width(values.size) + fingerprint_bits)
   built = Table { seed, key_count: equations.size, values, body: :plain(Row { layout, cells }) }
-  proof every_key_is_right(built, entries, codes, hashed, equations)
+  proof {
+    prove every k in 0..hashed.size {
+      built.value_for(hashed[k].hash) == values[codes[hashed[k].position]]
+    } by {
+      code_is_read(built, equations[k], codes[hashed[k].position])
+    }
+
+    every_entry_is_right(built, values, entries, codes, hashed)
+  }
+
   built
 }
 
+// For a weighted table, this only says that whether a seed stalls doesn't depend on the other
+// seeds.
+spec fn stalls(entries: [Entry], seed: u64, fingerprint_bits: FingerprintBits, kind: Kind) -> Bool {
+  if kind == :plain { return has_knot(entries, seed) }
+  if entries.size > max_keys { return false }
+  (values, codes) = assign_codes(entries)
+  table_for(entries, values, codes, seed, fingerprint_bits, kind) returns none
+}
+
 // Peeling stalls if there's a knot: some keys, of which none has a cell that the others don't use.
-spec fn stalls(entries: [Entry], seed: u64) -> Bool {
+spec fn has_knot(entries: [Entry], seed: u64) -> Bool {
   opaque
   key_count = keys.count_keys(entries)
   0 <= key_count <= max_keys
@@ -240,7 +289,7 @@ spec fn Table.value_for(self, hash: u64) -> Int? {
       code = cells.cell(a) ^ cells.cell(b) ^ cells.cell(c) ^ cells.truncate(fingerprint(hash))
       if code < @values.size { @values[code] } else { none }
     }
-    :weighted(staged) => @values.get(try staged.rank_of(hash))
+    :weighted(staged) => @values.get(try staged.rank_from(0, 0, hash))
   }
 }
 

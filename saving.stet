@@ -114,21 +114,38 @@ pub fn Table.to_bytes(self) -> List<u8> {
     bytes.put_le64(u64.wrap(value))
   }
 
-  match @body {
-    :plain(row) => bytes.extend(row.cells.packed())
-    :weighted(staged) => {
-      for stage in staged.plan.stages { put_stage(edit bytes, stage) }
-      bytes.extend(staged.rows())
-    }
-  }
-
+  put_body(edit bytes, @body)
   spec body = bytes
   bytes.put_le32(crc.crc32(0, bytes))
   prove bytes[..bytes.size - checksum_size] == body and bytes[..header_size] == header
   bytes
 }
 
+fn put_body(edit bytes: List<u8>, body: Body) {
+  claim bytes.size == old bytes.size + body.byte_size() and (old bytes).is_prefix_of(bytes)
+  claim body.is_saved_as(bytes[old bytes.size..])
+
+  spec before = bytes
+  match body {
+    :plain(row) => bytes.extend(row.cells.packed())
+    :weighted(staged) => {
+      for at, stage in staged.plan.stages {
+        invariant bytes.size == before.size + at * plan.description_size
+          and before.is_prefix_of(bytes)
+        invariant has_stages(bytes[before.size..], staged.plan.stages[..at])
+
+        put_stage(edit bytes, stage)
+      }
+
+      bytes.extend(staged.rows())
+    }
+  }
+}
+
 fn put_stage(edit bytes: List<u8>, stage: Stage) {
+  claim bytes.size == old bytes.size + plan.description_size and (old bytes).is_prefix_of(bytes)
+  claim has_stage(bytes, old bytes.size, stage)
+
   bytes.extend([u8(Int(stage.role)), u8(stage.width)])
   bytes.put_le32(stage.first)
   bytes.put_le32(stage.layout.segment_size)
@@ -175,6 +192,14 @@ pub fn Table.from_bytes(take bytes: List<u8>) -> Table fails LoadError {
 // Like `load_weighted`, this takes a saved table without its checksum.
 fn load_plain(take bytes: List<u8>, body_start: Size, value_count: KeyCount) -> Body? {
   proved require header_size <= body_start <= bytes.size
+  claim never panics
+  claim if result is some(body) {
+    body.is_saved_in(old bytes, plain_version, body_start, value_count)
+  }
+
+  claim every saved: Body {
+    if saved.is_saved_in(old bytes, plain_version, body_start, value_count) { result == saved }
+  }
 
   width = try Width.of(bytes[5])
   layout = try Layout.of(bytes.load_le32(22), bytes.load_le32(26))
@@ -187,6 +212,14 @@ fn load_plain(take bytes: List<u8>, body_start: Size, value_count: KeyCount) -> 
 
 fn load_weighted(take bytes: List<u8>, body_start: Size, value_count: KeyCount) -> Body? {
   proved require header_size <= body_start <= bytes.size
+  claim never panics
+  claim if result is some(body) {
+    body.is_saved_in(old bytes, weighted_version, body_start, value_count)
+  }
+
+  claim every saved: Body {
+    if saved.is_saved_in(old bytes, weighted_version, body_start, value_count) { result == saved }
+  }
 
   stage_count = try Size.of(bytes.load_le64(22))
   rows_start = body_start + stage_count * plan.description_size
@@ -201,10 +234,17 @@ fn load_weighted(take bytes: List<u8>, body_start: Size, value_count: KeyCount) 
 
 fn load_stages(bytes: [u8], stage_count: Size) -> List<Stage>? {
   proved require stage_count * plan.description_size <= bytes.size
+  claim never panics
+  claim if result is some(stages) { stages.size == stage_count and has_stages(bytes, stages) }
+  claim every saved: List<Stage> {
+    if saved.size == stage_count and has_stages(bytes, saved) { result == saved }
+  }
 
   var stages = List<Stage>()
   stages.reserve(stage_count)
   for at in 0..stage_count {
+    invariant stages.size == at and has_stages(bytes, stages)
+
     stages.push(try load_stage(bytes, at * plan.description_size))
   }
 
@@ -213,6 +253,11 @@ fn load_stages(bytes: [u8], stage_count: Size) -> List<Stage>? {
 
 fn load_stage(bytes: [u8], start: Size) -> Stage? {
   proved require start + plan.description_size <= bytes.size
+  claim never panics
+  claim if result is some(stage) { has_stage(bytes, start, stage) }
+  claim every saved: Stage {
+    if has_stage(bytes, start, saved) { result == saved }
+  }
 
   Stage {
     role: try plan.Role.all.get(bytes[start]),
@@ -224,12 +269,16 @@ fn load_stage(bytes: [u8], start: Size) -> Stage? {
 
 // The format at the top of this file. It says nothing of the bits that pad the cells' last byte.
 spec fn Table.is_saved_as(self, bytes: [u8]) -> Bool {
-  body_start = header_size + @values.size * value_size
   end = bytes.size - checksum_size
-  end == body_start + @body.byte_size()
+  end >= header_size
     and @is_header(bytes)
     and has_values(bytes, @values)
-    and @body.is_saved_as(bytes[body_start..end])
+    and @body.is_saved_in(
+      bytes[..end],
+      bytes[4],
+      header_size + @values.size * value_size,
+      @values.size,
+    )
     and bytes.load_le32(end) == crc.crc32(0, bytes[..end])
 }
 
@@ -239,15 +288,33 @@ spec fn Table.is_header(self, bytes: [u8]) -> Bool {
     and bytes.load_le64(6) == @seed
     and bytes.load_le32(14) == @key_count
     and bytes.load_le32(18) == @values.size
-    and match @body {
-      :plain(row) => bytes[4] == plain_version
-        and bytes[5] == row.cells.width
-        and bytes.load_le32(22) == row.layout.segment_size
-        and bytes.load_le32(26) == row.layout.window_count
-      :weighted(staged) => bytes[4] == weighted_version
-        and bytes[5] == 0
-        and bytes.load_le64(22) == staged.plan.stages.size
-    }
+    and @body.is_in_header(bytes, bytes[4])
+}
+
+spec fn Body.is_in_header(self, bytes: [u8], version: u8) -> Bool {
+  bytes.size >= header_size and match self {
+    :plain(row) => version == plain_version
+      and bytes[5] == row.cells.width
+      and bytes.load_le32(22) == row.layout.segment_size
+      and bytes.load_le32(26) == row.layout.window_count
+    :weighted(staged) => version == weighted_version
+      and bytes[5] == 0
+      and bytes.load_le64(22) == staged.plan.stages.size
+  }
+}
+
+// `bytes` is a saved table without its checksum.
+spec fn Body.is_saved_in(
+  self,
+  bytes: [u8],
+  version: u8,
+  start: Size,
+  value_count: KeyCount,
+) -> Bool {
+  @suits(value_count)
+    and @is_in_header(bytes, version)
+    and start <= bytes.size
+    and @is_saved_as(bytes[start..])
 }
 
 spec fn Body.is_saved_as(self, bytes: [u8]) -> Bool {

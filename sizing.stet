@@ -17,28 +17,57 @@ SizeError is Shown {
 // keys for each value, in any order, and zeros are ignored.
 pub fn saved_size(counts: [Int], fingerprint_bits: FingerprintBits = 0, kind: Kind = :plain) -> Int
     fails SizeError {
+  claim never panics
+  claim terminates
+
+  spec has_negative = any count in counts { count < 0 }
+  claim (fails :negative_count) == has_negative
+  claim (fails :too_many_keys) == (not has_negative and counts.sum() > 1 << 31)
+
   if counts.any(count => count < 0) { fail :negative_count }
 
   var key_count = 0
-  for count in counts {
+  for at, count in counts {
+    invariant key_count == counts[..at].sum() and 0 <= key_count <= max_keys
+
     if count > max_keys - key_count { fail :too_many_keys }
     key_count += count
   }
 
-  value_count = counts.count(count => count > 0)
-  if kind == :weighted and weighted_plan(counts, fingerprint_bits) is some(planned) {
-    return size_with(value_count, Int(plan.byte_size(planned.stages)))
+  by_rank = rank_counts(counts)
+  if kind == :weighted and weighted_plan(by_rank, fingerprint_bits) is some(planned) {
+    return size_with(by_rank.size, Int(plan.byte_size(planned.stages)))
   }
 
-  size_with(value_count, plain_cells_size(key_count, value_count, fingerprint_bits))
+  size_with(by_rank.size, plain_cells_size(key_count, by_rank.size, fingerprint_bits))
+}
+
+// Leaves out the zeros, and puts the largest first.
+fn rank_counts(counts: [Int]) -> List<Int> {
+  proved require every count in counts { count >= 0 }
+  claim never panics
+  claim result.sum() == counts.sum()
+    and result.size <= counts.sum()
+    and every count in result { count > 0 }
+  claim result.size == counts.count(count => count > 0)
+
+  counts.filter(count => count > 0).sorted().reversed()
 }
 
 // Returns none if weighting would save nothing.
-fn weighted_plan(counts: [Int], fingerprint_bits: FingerprintBits) -> Plan? {
-  var by_rank = counts.filter(count => count > 0)
-  if by_rank.is_empty() { return none }
-  by_rank.sort_by_int(count => -count)
+fn weighted_plan(by_rank: [Int], fingerprint_bits: FingerprintBits) -> Plan? {
+  proved require (every count in by_rank { count > 0 })
+    and by_rank.size <= by_rank.sum() <= max_keys
+  claim never panics
+  claim terminates
+  claim if result is some(planned) {
+    planned.value_count == by_rank.size
+      and planned.fingerprint_bits() == fingerprint_bits
+      and plan.byte_size(planned.stages)
+        < plain_cells_size(by_rank.sum(), by_rank.size, fingerprint_bits)
+  }
 
+  if by_rank.is_empty() { return none }
   planned = Plan.for_counts(by_rank, fingerprint_bits)
   plain_size = plain_cells_size(by_rank.sum(), by_rank.size, fingerprint_bits)
   if plan.byte_size(planned.stages) < plain_size { planned } else { none }

@@ -38,23 +38,57 @@ proof fn code_is_read(built: Table, equation: Equation, code: u32) {
   }
 }
 
-proof fn every_key_is_right(
+proof fn every_entry_is_right(
   built: Table,
+  values: [Int],
   entries: [Entry],
   codes: [u32],
   hashed: [Hashed],
-  equations: [Equation],
 ) {
-  require not keys.has_conflict(entries), are_codes(codes, built.values, entries)
-  require are_hashes(hashed, entries, built.seed), are_equations_for(equations, hashed, codes)
-  require built.body is :plain(row)
-    and every equation in equations { peeling.is_solved(equation, row.cells, row.layout) }
+  require not keys.has_conflict(entries), are_codes(codes, values, entries)
+  require are_hashes(hashed, entries, built.seed)
+  require every item in hashed { built.value_for(item.hash) == values[codes[item.position]] }
   claim every at in 0..entries.size {
     built.value_for(keys.hash(entries[at].key, built.seed)) == entries[at].value
-  } by {
-    if hashed.find_where(item => keys.have_same_key(entries, item.position, at)) is some(k) {
-      code_is_read(built, equations[k], codes[hashed[k].position])
+  }
+}
+
+// Each of the entries' values is listed once, and there are no others.
+spec fn are_values_of(values: [Int], entries: [Entry]) -> Bool {
+  has_no_repeats(values)
+    and (every entry in entries { values.has(entry.value) })
+    and every value in values {
+      any entry in entries { entry.value == value }
     }
+}
+
+proof fn same_values(reordered: [Int], values: [Int], entries: [Entry]) {
+  require is_permutation(reordered, values), are_values_of(values, entries)
+  claim are_values_of(reordered, entries)
+}
+
+spec fn are_counts_by_code(counts: [Int], hashed: [Hashed], codes: [u32]) -> Bool {
+  every code in 0..counts.size {
+    counts[code] == hashed.count(item => has_code(item, codes, code))
+  }
+}
+
+spec fn has_code(item: Hashed, codes: [u32], code: Int) -> Bool {
+  item.position < codes.size and codes[item.position] == code
+}
+
+proof fn every_code_is_counted(
+  counts: [Int],
+  values: [Int],
+  entries: [Entry],
+  codes: [u32],
+  hashed: [Hashed],
+) {
+  require not keys.has_conflict(entries), keys.has_each_key_once(hashed, entries)
+  require are_codes(codes, values, entries), are_values_of(values, entries)
+  require counts.size == values.size, are_counts_by_code(counts, hashed, codes)
+  claim every code in 0..counts.size { counts[code] > 0 } by {
+    prove has_code(hashed[owner_of(hashed, entries, values[code])], codes, code)
   }
 }
 
@@ -68,10 +102,10 @@ proof fn same_knots(
 ) {
   require entries.size <= max_keys, hashed.size <= max_keys, hashed.size == keys.count_keys(entries)
   require layout == Layout.for_keys(hashed.size), stand_for(equations, hashed, entries, seed)
-  claim stalls(entries, seed) == peeling.has_knot(equations, layout)
+  claim has_knot(entries, seed) == peeling.has_knot(equations, layout)
 
   prove every knot: List<Int> {
-    if peeling.is_knot(knot, equations, layout) { stalls(entries, seed) }
+    if peeling.is_knot(knot, equations, layout) { has_knot(entries, seed) }
   } by {
     of_keys = knot.map(k => position_of(hashed, k))
     knot_of_keys(knot, of_keys, entries, seed, hashed, equations, layout)
