@@ -14,7 +14,7 @@
 
 pub module
 
-part saving, sizing, weighting, proofs/building
+part saving, sizing, weighting, proofs/building, proofs/saving, proofs/sizing
 
 import ./cascade { Cascade, Ranked }
 import ./cells { Cells, Width, packed_size }
@@ -108,13 +108,11 @@ pub fn build(
     result.key_count == keys.count_keys(entries) and has_no_repeats(result.values)
   }
 
-  // A plain table's size depends only on the numbers of distinct keys and values, and on the
-  // fingerprint bits.
-  claim if succeeds and kind == :plain {
-    result.body is :plain(row)
-      and row.layout == Layout.for_keys(result.key_count)
-      and row.cells.width == code_width(result.values.size) + fingerprint_bits
-  }
+  claim if succeeds and kind == :plain { result.is_plain_with(fingerprint_bits) }
+
+  // The size depends only on the number of keys for each value. proved.stet shows that it's the one
+  // that `saved_size` tells.
+  claim if succeeds { result.is_sized_for(entries, fingerprint_bits, kind) }
 
   // Each outcome has its own condition. Between them, they cover every call. The limit is written
   // out, so that a change to `max_keys` can't change what's promised.
@@ -192,43 +190,80 @@ fn table_for(
   }
 
   claim if succeeds and result is some(built) and kind == :plain {
-    built.body is :plain(row)
-      and row.layout == Layout.for_keys(built.key_count)
-      and row.cells.width == code_width(built.values.size) + fingerprint_bits
+    built.is_plain_with(fingerprint_bits)
+  }
+
+  claim if succeeds and result is some(built) {
+    built.is_sized_for(entries, fingerprint_bits, kind)
   }
 
   hashed = keys.without_repeats(entries, key => keys.hash(key, seed))
   proof no_more_values_than_keys(values, entries, hashed)
-  if kind == :weighted {
-    counts = count_by_code(hashed, codes, values.size)
-    proof every_code_is_counted(counts, values, entries, codes, hashed)
-    if weighted_plan(rank_counts(counts), fingerprint_bits) is some(planned) {
-      weighted = try weighted_table(hashed, codes, values, counts, planned, seed)
-      proof {
-        same_values(weighted.values, values, entries)
-        every_entry_is_right(weighted, values, entries, codes, hashed)
-      }
-
-      return weighted
-    }
+  spec tallies = count_by_code(hashed, codes, values.size)
+  proof {
+    every_code_is_counted(tallies, values, entries, codes, hashed)
+    tallies_are_counts(tallies, values, entries, codes, hashed)
+    same_knots(entries, seed, hashed, equations_for(hashed, codes), Layout.for_keys(hashed.size))
   }
 
-  equations = equations_for(hashed, codes)
-  layout = Layout.for_keys(equations.size)
-  proof same_knots(entries, seed, hashed, equations, layout)
-  cells = try peeling.solve(equations, layout, code_width(values.size) + fingerprint_bits)
-  built = Table { seed, key_count: equations.size, values, body: :plain(Row { layout, cells }) }
-  proof {
-    prove every k in 0..hashed.size {
-      built.value_for(hashed[k].hash) == values[codes[hashed[k].position]]
-    } by {
-      code_is_read(built, equations[k], codes[hashed[k].position])
-    }
+  built = try match kind {
+    :plain => plain_table(hashed, codes, values, seed, fingerprint_bits)
+    :weighted => smaller_table(hashed, codes, values, seed, fingerprint_bits)
+  }
 
+  proof {
+    prove built.has_size_for(rank_counts(tallies), entries, fingerprint_bits, kind)
+    same_values(built.values, values, entries)
     every_entry_is_right(built, values, entries, codes, hashed)
   }
 
   built
+}
+
+fn plain_table(
+  hashed: [Hashed],
+  codes: [u32],
+  values: [Int],
+  seed: u64,
+  fingerprint_bits: FingerprintBits,
+) -> Table? {
+  proved require are_coded(hashed, codes, values.size)
+  proved require every count in count_by_code(hashed, codes, values.size) { count > 0 }
+  claim never panics
+  claim terminates
+  claim (result is none)
+    == peeling.has_knot(equations_for(hashed, codes), Layout.for_keys(hashed.size))
+  claim if result is some(built) {
+    built.is_table_of(hashed, codes, values, seed)
+      and built.is_plain_with(fingerprint_bits)
+      and built.byte_size() == size_for(
+        rank_counts(count_by_code(hashed, codes, values.size)),
+        fingerprint_bits,
+        :plain,
+      )
+  }
+
+  equations = equations_for(hashed, codes)
+  layout = Layout.for_keys(equations.size)
+  cells = try peeling.solve(equations, layout, code_width(values.size) + fingerprint_bits)
+  built = Table { seed, key_count: equations.size, values, body: :plain(Row { layout, cells }) }
+  proof has_plain_size(built, count_by_code(hashed, codes, values.size), fingerprint_bits)
+  prove every k in 0..hashed.size {
+    built.value_for(hashed[k].hash) == values[codes[hashed[k].position]]
+  } by {
+    code_is_read(built, equations[k], codes[hashed[k].position])
+  }
+
+  built
+}
+
+// A plain table's size depends only on the numbers of distinct keys and values, and on the
+// fingerprint bits.
+spec fn Table.is_plain_with(self, fingerprint_bits: FingerprintBits) -> Bool {
+  opaque
+  @body is :plain(row)
+    and row.layout == Layout.for_keys(@key_count)
+    and row.cells.width == code_width(@values.size) + fingerprint_bits
 }
 
 // For a weighted table, this only says that whether a seed stalls doesn't depend on the other

@@ -155,6 +155,48 @@ pub spec fn count_keys(entries: [Entry]) -> Int {
   range_list(0, entries.size).count(at => is_first(entries, at))
 }
 
+// The number of distinct keys that have a value.
+pub spec fn count_keys_with(entries: [Entry], value: Int) -> Int {
+  range_list(0, entries.size).count(at => is_first_with(entries, at, value))
+}
+
+spec fn is_first_with(entries: [Entry], at: Int, value: Int) -> Bool {
+  0 <= at < entries.size and is_first(entries, at) and entries[at].value == value
+}
+
+pub spec fn distinct_values(entries: [Entry]) -> [Int] {
+  claim result.size <= entries.size and result.all_distinct(value => value)
+  claim every entry in entries { result.has(entry.value) }
+  claim every value in result {
+    any entry in entries { entry.value == value }
+  }
+
+  last = entries.last() else return []
+  earlier = distinct_values(entries[..entries.size - 1])
+  if earlier.has(last.value) { earlier } else { earlier + [last.value] }
+}
+
+pub spec fn counts_by_value(entries: [Entry]) -> [Int] {
+  claim result.size <= entries.size and every count in result { 0 <= count <= entries.size }
+
+  distinct_values(entries).map(value => count_keys_with(entries, value))
+}
+
+pub spec fn counts_by_rank(entries: [Entry]) -> [Int] {
+  opaque
+
+  claim result.size <= max_keys
+  claim every count in result { 0 <= count <= max_keys }
+
+  if entries.size > max_keys { return [] }
+  counts_by_value(entries).sorted().reversed()
+}
+
+// `counts` has the number of distinct keys for each value, in any order, and any number of zeros.
+pub spec fn are_counts_of(counts: [Int], entries: [Entry]) -> Bool {
+  is_permutation(counts.filter(count => count != 0), counts_by_value(entries))
+}
+
 pub spec fn has_each_key_once(hashed: [Hashed], entries: [Entry]) -> Bool {
   (every item in hashed { item.position < entries.size })
     and (every at in 0..entries.size {

@@ -1,14 +1,22 @@
 // Laws about the package's calls. This file is only here for its proofs.
 
 import crc
-import ./keyless { Entry, FingerprintBits, Table }
+import ./keys
+import ./keyless { Entry, FingerprintBits, Kind, Table }
 
 // No table is ever built from entries that give one key two values.
-pub fn is_built(entries: [Entry], seeds: [u64], bits: FingerprintBits, i: Size, j: Size) -> Bool {
+pub fn is_built(
+  entries: [Entry],
+  seeds: [u64],
+  bits: FingerprintBits,
+  kind: Kind,
+  i: Size,
+  j: Size,
+) -> Bool {
   require i < entries.size, j < entries.size
   claim if entries[i].key == entries[j].key and entries[i].value != entries[j].value { not result }
 
-  _ = keyless.build(entries, seeds, bits) catch _ { return false }
+  _ = keyless.build(entries, seeds, bits, kind) catch _ { return false }
   true
 }
 
@@ -27,7 +35,13 @@ pub fn load_resized(original: Table, bytes: [u8]) -> Table {
     fails
   }
 
-  Table.from_bytes(copy bytes)
+  loaded = Table.from_bytes(copy bytes)
+  proof {
+    keyless.start_gives_size(loaded, bytes, original, saved)
+    keyless.start_gives_size(original, saved, loaded, bytes)
+  }
+
+  loaded
 }
 
 // A saved table in which any one byte has changed is refused.
@@ -45,11 +59,71 @@ pub fn load_changed(original: Table, at: Size, byte: u8) -> Table {
 }
 
 // A device that has only the saved bytes gets each key's own value.
-pub fn on_device(entries: [Entry], seeds: [u64], bits: FingerprintBits, at: Size) -> Int? {
+pub fn on_device(
+  entries: [Entry],
+  seeds: [u64],
+  bits: FingerprintBits,
+  kind: Kind,
+  at: Size,
+) -> Int? {
   require at < entries.size
   claim if succeeds { result == entries[at].value }
 
-  saved = keyless.build(entries, seeds, bits).to_bytes()
+  saved = keyless.build(entries, seeds, bits, kind).to_bytes()
   loaded = Table.from_bytes(saved) catch _ { return none }
   loaded.get(entries[at].key)
+}
+
+// The size that's told for the entries' counts is the size that's saved.
+pub fn has_told_size(
+  entries: [Entry],
+  seeds: [u64],
+  bits: FingerprintBits,
+  kind: Kind,
+  counts: [Int],
+) -> Bool {
+  claim if succeeds and keys.are_counts_of(counts, entries) { result }
+
+  built = keyless.build(entries, seeds, bits, kind)
+  proof if keys.are_counts_of(counts, entries) {
+    keyless.size_is_told(built, entries, counts, bits, kind)
+  }
+
+  told = keyless.saved_size(counts, bits, kind) catch _ { return false }
+  built.to_bytes().size == told
+}
+
+// No weighted table is told to be larger than the plain one.
+pub fn weighting_adds_nothing(counts: [Int], bits: FingerprintBits) -> Bool {
+  claim if succeeds { result }
+
+  keyless.saved_size(counts, bits, :weighted) <= keyless.saved_size(counts, bits, :plain)
+}
+
+// The counts' order makes no difference to the size that's told, and nor do zeros.
+pub fn is_told_alike(a: [Int], b: [Int], bits: FingerprintBits, kind: Kind) -> Bool {
+  claim if succeeds and is_permutation(a.filter(count => count > 0), b.filter(count => count > 0)) {
+    result
+  }
+
+  prove if is_permutation(a.filter(count => count > 0), b.filter(count => count > 0)) {
+    a.filter(count => count > 0).sorted() == b.filter(count => count > 0).sorted()
+  }
+
+  keyless.saved_size(a, bits, kind) == keyless.saved_size(b, bits, kind)
+}
+
+// What's saved of a weighted table is never more than of the plain one, whichever seeds they have.
+pub fn weighted_is_no_larger(
+  entries: [Entry],
+  seeds: [u64],
+  other_seeds: [u64],
+  bits: FingerprintBits,
+) -> Bool {
+  claim if succeeds { result }
+
+  weighted = keyless.build(entries, seeds, bits, :weighted)
+  plain = keyless.build(entries, other_seeds, bits, :plain)
+  proof keyless.no_larger(weighted, plain, entries, bits)
+  weighted.to_bytes().size <= plain.to_bytes().size
 }

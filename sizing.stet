@@ -23,6 +23,9 @@ pub fn saved_size(counts: [Int], fingerprint_bits: FingerprintBits = 0, kind: Ki
   spec has_negative = any count in counts { count < 0 }
   claim (fails :negative_count) == has_negative
   claim (fails :too_many_keys) == (not has_negative and counts.sum() > 1 << 31)
+  claim if succeeds {
+    result == size_for(rank_counts(counts), fingerprint_bits, kind)
+  }
 
   if counts.any(count => count < 0) { fail :negative_count }
 
@@ -56,8 +59,7 @@ fn rank_counts(counts: [Int]) -> List<Int> {
 
 // Returns none if weighting would save nothing.
 fn weighted_plan(by_rank: [Int], fingerprint_bits: FingerprintBits) -> Plan? {
-  proved require (every count in by_rank { count > 0 })
-    and by_rank.size <= by_rank.sum() <= max_keys
+  proved require are_possible(by_rank)
   claim never panics
   claim terminates
   claim if result is some(planned) {

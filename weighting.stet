@@ -2,35 +2,31 @@
 
 part of keyless
 
-// Returns none if the seed stalls.
-fn weighted_table(
+// Builds the plain table if weighting would save nothing. Returns none if the seed stalls.
+fn smaller_table(
   hashed: [Hashed],
   codes: [u32],
   values: [Int],
-  counts: [Int],
-  take planned: Plan,
   seed: u64,
+  fingerprint_bits: FingerprintBits,
 ) -> Table? {
-  proved require every item in hashed {
-    item.position < codes.size and codes[item.position] < values.size
-  }
-
-  proved require planned.value_count == counts.size == values.size
-    and values.size <= hashed.size <= max_keys
-  proved require (every count in counts { count > 0 }) and plan.rows_size(planned.stages) <= 1 << 40
+  proved require are_coded(hashed, codes, values.size)
+  proved require every count in count_by_code(hashed, codes, values.size) { count > 0 }
   claim never panics
   claim terminates
   claim if result is some(built) {
-    built.seed == seed
-      and built.key_count == hashed.size
-      and is_permutation(built.values, values)
-      and built.body is :weighted(staged)
-      and staged.plan == old planned
+    built.is_table_of(hashed, codes, values, seed)
+      and built.byte_size() == size_for(
+        rank_counts(count_by_code(hashed, codes, values.size)),
+        fingerprint_bits,
+        :weighted,
+      )
   }
 
-  claim if result is some(built) {
-    every item in hashed { built.value_for(item.hash) == values[codes[item.position]] }
-  }
+  counts = count_by_code(hashed, codes, values.size)
+  prove rank_counts(counts).size == values.size
+  planned = weighted_plan(rank_counts(counts), fingerprint_bits)
+    else return plain_table(hashed, codes, values, seed, fingerprint_bits)
 
   (by_rank, rank_of) = rank_values(values, counts)
   ranked = hashed.map(item => Ranked { hash: item.hash, rank: rank_of[codes[item.position]] })
@@ -76,11 +72,7 @@ fn rank_values(values: [Int], counts: [Int]) -> (List<Int>, List<u32>) {
 
 // The number of keys that have each code.
 fn count_by_code(hashed: [Hashed], codes: [u32], value_count: Size) -> List<Int> {
-  proved require value_count <= max_keys and hashed.size <= max_keys
-  proved require every item in hashed {
-    item.position < codes.size and codes[item.position] < value_count
-  }
-
+  proved require are_coded(hashed, codes, value_count)
   claim never panics
   claim result.size == value_count and result.sum() == hashed.size
   claim are_counts_by_code(result, hashed, codes)

@@ -9,6 +9,21 @@ spec fn are_codes(codes: [u32], values: [Int], entries: [Entry]) -> Bool {
   }
 }
 
+// Each key has one of the codes, and there are no more codes than keys.
+spec fn are_coded(hashed: [Hashed], codes: [u32], value_count: Int) -> Bool {
+  value_count <= hashed.size <= max_keys and every item in hashed {
+    item.position < codes.size and codes[item.position] < value_count
+  }
+}
+
+spec fn Table.is_table_of(self, hashed: [Hashed], codes: [u32], values: [Int], seed: u64) -> Bool {
+  are_coded(hashed, codes, values.size)
+    and @seed == seed
+    and @key_count == hashed.size
+    and is_permutation(@values, values)
+    and every item in hashed { @value_for(item.hash) == values[codes[item.position]] }
+}
+
 spec fn are_equations_for(equations: [Equation], hashed: [Hashed], codes: [u32]) -> Bool {
   equations.size == hashed.size and every k in 0..hashed.size {
     hashed[k].position < codes.size

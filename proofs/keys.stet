@@ -168,3 +168,38 @@ proof fn noted_all(earliest: Conflict?, sorted: [Hashed], entries: [Entry]) {
   end = if earliest is some(found) { found.second } else { entries.size }
   prove every at in 0..end { not contradicts(entries, at) }
 }
+
+// Whether an item's entry has a value, and its key is among those of the first `end` entries.
+pub spec fn is_counted(item: Hashed, entries: [Entry], value: Int, end: Int) -> Bool {
+  item.position < entries.size
+    and entries[item.position].value == value
+    and first_of(entries, item.position) < end
+}
+
+// Each entry that's the first with its key stands for exactly one of the items.
+pub proof fn counts_each_key_once(hashed: [Hashed], entries: [Entry], value: Int, end: Int) {
+  require has_each_key_once(hashed, entries), not has_conflict(entries), 0 <= end <= entries.size
+  claim hashed.count(item => is_counted(item, entries, value, end))
+    == range_list(0, end).count(at => is_first_with(entries, at, value))
+
+  if end == 0 { return }
+  last = end - 1
+  counts_each_key_once(hashed, entries, value, last)
+  if is_first(entries, last)
+      and hashed.find_where(item => have_same_key(entries, item.position, last)) is some(k) {
+    first_is_least(entries, last, first_of(entries, hashed[k].position))
+    first_is_least(entries, first_of(entries, hashed[k].position), last)
+    count_differs_at(
+      hashed,
+      k,
+      item => is_counted(item, entries, value, end),
+      item => is_counted(item, entries, value, last),
+    )
+  } else {
+    count_same(
+      hashed,
+      item => is_counted(item, entries, value, end),
+      item => is_counted(item, entries, value, last),
+    )
+  }
+}

@@ -1,0 +1,179 @@
+// Why a table has the size that's told: the builder counts the same keys as the caller does, and
+// both put the counts in the same order before they plan.
+
+part of keyless
+
+spec fn are_possible(by_rank: [Int]) -> Bool {
+  (every count in by_rank { count > 0 }) and by_rank.size <= by_rank.sum() <= max_keys
+}
+
+spec fn size_for(by_rank: [Int], fingerprint_bits: FingerprintBits, kind: Kind) -> Int {
+  opaque
+
+  if not are_possible(by_rank) { return 0 }
+  framing = header_size + by_rank.size * value_size + checksum_size
+  if kind == :weighted and weighted_plan(by_rank, fingerprint_bits) is some(planned) {
+    return framing + plan.byte_size(planned.stages)
+  }
+
+  width = code_width(by_rank.size) + fingerprint_bits
+  framing + (Layout.for_keys(by_rank.sum()).cell_count() * width + 7) / 8
+}
+
+spec fn Table.is_sized_for(
+  self,
+  entries: [Entry],
+  fingerprint_bits: FingerprintBits,
+  kind: Kind,
+) -> Bool {
+  any by_rank: List<Int> { @has_size_for(by_rank, entries, fingerprint_bits, kind) }
+}
+
+spec fn Table.has_size_for(
+  self,
+  by_rank: [Int],
+  entries: [Entry],
+  fingerprint_bits: FingerprintBits,
+  kind: Kind,
+) -> Bool {
+  by_rank == keys.counts_by_rank(entries)
+    and are_possible(by_rank)
+    and @byte_size() == size_for(by_rank, fingerprint_bits, kind)
+}
+
+proof fn has_plain_size(built: Table, tallies: [Int], fingerprint_bits: FingerprintBits) {
+  require built.is_plain_with(fingerprint_bits), every tally in tallies { tally > 0 }
+  require tallies.size == built.values.size, tallies.sum() == built.key_count
+  require Layout.for_keys(built.key_count) returns _
+  claim built.byte_size() == size_for(rank_counts(tallies), fingerprint_bits, :plain)
+
+  by_rank = rank_counts(tallies)
+  prove by_rank.size == built.values.size and by_rank.sum() == built.key_count
+  prove built.body.byte_size()
+    == plain_cells_size(built.key_count, built.values.size, fingerprint_bits)
+  unfold size_for(by_rank, fingerprint_bits, :plain)
+}
+
+proof fn tallies_are_counts(
+  tallies: [Int],
+  values: [Int],
+  entries: [Entry],
+  codes: [u32],
+  hashed: [Hashed],
+) {
+  require not keys.has_conflict(entries), keys.has_each_key_once(hashed, entries)
+  require are_codes(codes, values, entries), are_values_of(values, entries)
+  require tallies.size == values.size, are_counts_by_code(tallies, hashed, codes)
+  require entries.size <= max_keys, every tally in tallies { tally > 0 }
+  claim rank_counts(tallies) == keys.counts_by_rank(entries)
+
+  prove tallies.filter(count => count > 0) == tallies
+  prove every code in 0..values.size {
+    tallies[code] == keys.count_keys_with(entries, values[code])
+  } by {
+    keys.counts_each_key_once(hashed, entries, values[code], entries.size)
+    count_same(
+      hashed,
+      item => has_code(item, codes, code),
+      item => keys.is_counted(item, entries, values[code], entries.size),
+    )
+  }
+
+  prove tallies == values.map(value => keys.count_keys_with(entries, value))
+
+  same_members(values, keys.distinct_values(entries))
+  permutation_map(
+    values,
+    keys.distinct_values(entries),
+    value => keys.count_keys_with(entries, value),
+  )
+  prove tallies.sorted() == keys.counts_by_value(entries).sorted()
+}
+
+proof fn same_members(a: [Int], b: [Int]) {
+  require has_no_repeats(a),
+    has_no_repeats(b),
+    (every x in a { b.has(x) }),
+    every x in b { a.has(x) }
+  claim is_permutation(a, b)
+
+  prove every x in a + b { a.count_of(x) == b.count_of(x) } by {
+    appears_once(a, x)
+    appears_once(b, x)
+  }
+}
+
+proof fn appears_once(values: [Int], value: Int) {
+  require has_no_repeats(values)
+  claim values.count_of(value) == Int(values.has(value))
+
+  if values.size > 0 { appears_once(values[..values.size - 1], value) }
+}
+
+proof fn same_ranking(counts: [Int], entries: [Entry]) {
+  require entries.size <= max_keys, counts.size <= 1 << 48
+  require keys.are_counts_of(counts, entries), are_possible(keys.counts_by_rank(entries))
+  claim (every count in counts { count >= 0 }) and counts.sum() <= max_keys
+  claim counts.filter(count => count > 0).sorted().reversed() == keys.counts_by_rank(entries)
+
+  unfold keys.counts_by_rank(entries)
+  by_value = keys.counts_by_value(entries)
+  prove every count in by_value.sorted() { count > 0 }
+  prove every count in by_value { count > 0 }
+  prove every count in counts { count >= 0 }
+  prove counts.filter(count => count > 0) == counts.filter(count => count != 0)
+  permutation_sum(counts.filter(count => count != 0), by_value, count => count)
+  prove counts.sum() == counts.filter(count => count != 0).sum()
+  prove by_value.sum() == by_value.sorted().sum()
+  prove by_value.sorted().reversed().sum() == by_value.sorted().sum()
+  prove counts.filter(count => count > 0).sorted() == by_value.sorted()
+}
+
+internal proof fn size_is_told(
+  built: Table,
+  entries: [Entry],
+  counts: [Int],
+  fingerprint_bits: FingerprintBits,
+  kind: Kind,
+) {
+  require entries.size <= max_keys, counts.size <= 1 << 48, keys.are_counts_of(counts, entries)
+  require built.is_sized_for(entries, fingerprint_bits, kind)
+  claim (every count in counts { count >= 0 }) and counts.sum() <= max_keys
+  claim built.byte_size() == size_for(rank_counts(counts), fingerprint_bits, kind)
+
+  same_ranking(counts, entries)
+  prove rank_counts(counts) == keys.counts_by_rank(entries)
+  prove every by_rank: List<Int> {
+    if built.has_size_for(by_rank, entries, fingerprint_bits, kind) {
+      built.byte_size() == size_for(rank_counts(counts), fingerprint_bits, kind)
+    }
+  } by {
+    prove identical(by_rank, rank_counts(counts))
+  }
+}
+
+internal proof fn no_larger(
+  weighted: Table,
+  plain: Table,
+  entries: [Entry],
+  fingerprint_bits: FingerprintBits,
+) {
+  require weighted.is_sized_for(entries, fingerprint_bits, :weighted),
+    plain.is_sized_for(entries, fingerprint_bits, :plain)
+  claim weighted.byte_size() <= plain.byte_size()
+
+  prove every a: List<Int> {
+    every b: List<Int> {
+      if weighted.has_size_for(a, entries, fingerprint_bits, :weighted)
+          and plain.has_size_for(b, entries, fingerprint_bits, :plain) {
+        weighted.byte_size() <= plain.byte_size()
+      }
+    }
+  } by {
+    if a == b and are_possible(a) {
+      unfold size_for(a, fingerprint_bits, :weighted)
+      unfold size_for(b, fingerprint_bits, :plain)
+      prove a.sum() == b.sum()
+    }
+  }
+}
