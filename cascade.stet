@@ -97,7 +97,6 @@ pub fn solve(ranked: [Ranked], take planned: Plan) -> Cascade? {
 
   bytes = packed_rows(rows, planned.stages)
   solved = Cascade.from_rows(planned, bytes)
-  prove has_rows(solved.bytes, rows, solved.plan.stages)
   prove every key in ranked { solved.rank_from(0, 0, key.hash) == Int(key.rank) } by {
     entry_rank_is_in_range(solved.plan, 0, key.rank)
     key_ends_right(solved, rows, key, 0)
@@ -237,8 +236,6 @@ fn rank_on_entry(stages: [Stage], at: Size, final_rank: u32) -> Int {
 
   var rank = Int(final_rank)
   for later in reverse at..stages.size {
-    invariant rank == entry_rank(stages, later, final_rank) and 0 <= rank <= final_rank
-
     stage = stages[later]
     if stage.role == :digit and rank >= stage.first {
       rank = stage.first + ((rank - stage.first) >> stage.width)

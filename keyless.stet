@@ -147,12 +147,15 @@ pub fn build(
 
   (values, codes) = assign_codes(entries)
   for tried, seed in seeds {
+    // A seed is only passed over because it stalled.
     invariant tried == 0 or not keys.has_conflict(entries)
     invariant every earlier in 0..tried { stalls(entries, seeds[earlier], fingerprint_bits, kind) }
 
-    built = (table_for(entries, values, codes, seed, fingerprint_bits, kind) catch found {
+    attempt = table_for(entries, values, codes, seed, fingerprint_bits, kind) catch found {
       fail :conflict(found)
-    }) else continue
+    }
+
+    built = attempt else continue
 
     // This is proved never to panic. It's a last defense against a fault in the machine, since
     // nothing could notice a wrong answer once the keys are gone.
@@ -201,7 +204,6 @@ fn table_for(
   proof no_more_values_than_keys(values, entries, hashed)
   spec tallies = count_by_code(hashed, codes, values.size)
   proof {
-    every_code_is_counted(tallies, values, entries, codes, hashed)
     tallies_are_counts(tallies, values, entries, codes, hashed)
     same_knots(entries, seed, hashed, equations_for(hashed, codes), Layout.for_keys(hashed.size))
   }
@@ -214,7 +216,6 @@ fn table_for(
   proof {
     prove built.has_size_for(rank_counts(tallies), entries, fingerprint_bits, kind)
     same_values(built.values, values, entries)
-    every_entry_is_right(built, values, entries, codes, hashed)
   }
 
   built

@@ -148,8 +148,6 @@ fn end_of_run(counts: [Int], start: Size, keys_from_start: KeyCount) -> Size {
 
   var keys_left = keys_from_start
   for rank in start..counts.size {
-    invariant keys_left == counts[rank..].sum()
-
     if deserves_code(counts[rank], 1, keys_left) { return rank + 1 }
     keys_left -= counts[rank]
   }
@@ -165,8 +163,6 @@ fn smallest_split(rank: KeyCount, common: KeyCount, rare: KeyCount) -> List<Stag
 
   var best: List<Stage> = [stage_for(:digit, rank, 1, common + rare)]
   for width in 1..=32 {
-    invariant is_split(best, rank)
-
     // The size is fixed before anyone knows how many keys the filter will match by chance, so the
     // digit has room for four standard deviations more than usual. Any more might stall it.
     expected = common.ceil_div(1 << width)

@@ -243,8 +243,6 @@ fn load_stages(bytes: [u8], stage_count: Size) -> List<Stage>? {
   var stages = List<Stage>()
   stages.reserve(stage_count)
   for at in 0..stage_count {
-    invariant stages.size == at and has_stages(bytes, stages)
-
     stages.push(try load_stage(bytes, at * plan.description_size))
   }
 

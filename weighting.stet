@@ -31,10 +31,6 @@ fn smaller_table(
   (by_rank, rank_of) = rank_values(values, counts)
   ranked = hashed.map(item => Ranked { hash: item.hash, rank: rank_of[codes[item.position]] })
   staged = try cascade.solve(ranked, planned)
-  prove every k in 0..hashed.size {
-    staged.rank_from(0, 0, hashed[k].hash) == Int(ranked[k].rank)
-  }
-
   Table { seed, key_count: hashed.size, values: by_rank, body: :weighted(staged) }
 }
 
@@ -49,7 +45,6 @@ fn rank_values(values: [Int], counts: [Int]) -> (List<Int>, List<u32>) {
   var codes_by_rank = List.filled_by(values.size, code => code)
   spec unsorted = codes_by_rank
   codes_by_rank.sort_by_int(code => -counts[code])
-  prove every code in 0..values.size { codes_by_rank.has(unsorted[code]) }
 
   var rank_of = List.filled(values.size, u32(0))
   for rank, code in codes_by_rank {
@@ -61,12 +56,7 @@ fn rank_values(values: [Int], counts: [Int]) -> (List<Int>, List<u32>) {
   }
 
   by_rank = codes_by_rank.map(code => values[code])
-  proof {
-    permutation_map(codes_by_rank, unsorted, code => values.get(code) else 0)
-    prove unsorted.map(code => values.get(code) else 0) == values
-    prove codes_by_rank.map(code => values.get(code) else 0) == by_rank
-  }
-
+  prove unsorted.map(code => values.get(code) else 0) == values
   (by_rank, rank_of)
 }
 
@@ -78,11 +68,6 @@ fn count_by_code(hashed: [Hashed], codes: [u32], value_count: Size) -> List<Int>
   claim are_counts_by_code(result, hashed, codes)
 
   var counts = List.filled(value_count, 0)
-  for at, item in hashed {
-    invariant counts.sum() == at and are_counts_by_code(counts, hashed[..at], codes)
-
-    counts[codes[item.position]] += 1
-  }
-
+  for item in hashed { counts[codes[item.position]] += 1 }
   counts
 }

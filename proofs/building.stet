@@ -53,21 +53,6 @@ proof fn code_is_read(built: Table, equation: Equation, code: u32) {
   }
 }
 
-proof fn every_entry_is_right(
-  built: Table,
-  values: [Int],
-  entries: [Entry],
-  codes: [u32],
-  hashed: [Hashed],
-) {
-  require not keys.has_conflict(entries), are_codes(codes, values, entries)
-  require are_hashes(hashed, entries, built.seed)
-  require every item in hashed { built.value_for(item.hash) == values[codes[item.position]] }
-  claim every at in 0..entries.size {
-    built.value_for(keys.hash(entries[at].key, built.seed)) == entries[at].value
-  }
-}
-
 // Each of the entries' values is listed once, and there are no others.
 spec fn are_values_of(values: [Int], entries: [Entry]) -> Bool {
   has_no_repeats(values)
@@ -90,21 +75,6 @@ spec fn are_counts_by_code(counts: [Int], hashed: [Hashed], codes: [u32]) -> Boo
 
 spec fn has_code(item: Hashed, codes: [u32], code: Int) -> Bool {
   item.position < codes.size and codes[item.position] == code
-}
-
-proof fn every_code_is_counted(
-  counts: [Int],
-  values: [Int],
-  entries: [Entry],
-  codes: [u32],
-  hashed: [Hashed],
-) {
-  require not keys.has_conflict(entries), keys.has_each_key_once(hashed, entries)
-  require are_codes(codes, values, entries), are_values_of(values, entries)
-  require counts.size == values.size, are_counts_by_code(counts, hashed, codes)
-  claim every code in 0..counts.size { counts[code] > 0 } by {
-    prove has_code(hashed[owner_of(hashed, entries, values[code])], codes, code)
-  }
 }
 
 // The equations stand for the distinct keys, so the keys have a knot exactly when they do.

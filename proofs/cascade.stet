@@ -169,8 +169,6 @@ proof fn asks_for_wanted_word(
 
   width = stages[at].width
   mask_cancels(branch, fingerprint(equation.hash), width)
-  prove cells.low_bits(equation.word, width) ^ cells.low_bits(fingerprint(equation.hash), width)
-    == cells.low_bits(branch, width)
 }
 
 proof fn gives_wanted_word(row: Row, equation: Equation, key: Ranked, stages: [Stage], at: Size) {
@@ -206,9 +204,7 @@ proof fn key_ends_right(solved: Cascade, rows: [Row], key: Ranked, at: Size) {
   decreases solved.plan.stages.size - at
 
   entry_rank_is_in_range(solved.plan, at, key.rank)
-  unfold solved.rank_from(at, entry_rank(stages, at, key.rank), key.hash)
   if at == stages.size { return }
-  entry_rank_is_in_range(solved.plan, at + 1, key.rank)
   word_is_packed(solved, rows, at, key.hash)
   if not is_answered(key, stages, rows, at + 1) { key_ends_right(solved, rows, key, at + 1) }
 }

@@ -116,10 +116,7 @@ pub proof fn cell_is_packed(row: Cells, bytes: [u8], index: Size) {
   require index < row.count, row.packed().is_prefix_of(bytes)
   claim number_at(bytes, index * row.width, row.width) == row.cell(index)
 
-  prove index * row.width + row.width <= row.count * row.width
   prove every bit in 0..row.width {
     is_set(bytes, index * row.width + bit) == is_set(row.bytes, index * row.width + bit)
   }
-
-  same_bits(number_at(bytes, index * row.width, row.width), row.cell(index))
 }

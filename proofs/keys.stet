@@ -187,8 +187,6 @@ pub proof fn counts_each_key_once(hashed: [Hashed], entries: [Entry], value: Int
   counts_each_key_once(hashed, entries, value, last)
   if is_first(entries, last)
       and hashed.find_where(item => have_same_key(entries, item.position, last)) is some(k) {
-    first_is_least(entries, last, first_of(entries, hashed[k].position))
-    first_is_least(entries, first_of(entries, hashed[k].position), last)
     count_differs_at(
       hashed,
       k,

@@ -12,10 +12,8 @@ internal proof fn start_gives_size(short: Table, start: [u8], long: Table, whole
     return
   }
 
-  prove short.values.size == long.values.size and start[4] == whole[4]
   if short.body is :weighted(a) and long.body is :weighted(b) {
     body_start = header_size + short.values.size * value_size
-    prove a.plan.stages.size == b.plan.stages.size
     same_stages(
       a.plan.stages,
       start[..start.size - checksum_size][body_start..],

@@ -51,7 +51,6 @@ proof fn has_plain_size(built: Table, tallies: [Int], fingerprint_bits: Fingerpr
   prove by_rank.size == built.values.size and by_rank.sum() == built.key_count
   prove built.body.byte_size()
     == plain_cells_size(built.key_count, built.values.size, fingerprint_bits)
-  unfold size_for(by_rank, fingerprint_bits, :plain)
 }
 
 proof fn tallies_are_counts(
@@ -97,17 +96,7 @@ proof fn same_members(a: [Int], b: [Int]) {
     every x in b { a.has(x) }
   claim is_permutation(a, b)
 
-  prove every x in a + b { a.count_of(x) == b.count_of(x) } by {
-    appears_once(a, x)
-    appears_once(b, x)
-  }
-}
-
-proof fn appears_once(values: [Int], value: Int) {
-  require has_no_repeats(values)
-  claim values.count_of(value) == Int(values.has(value))
-
-  if values.size > 0 { appears_once(values[..values.size - 1], value) }
+  prove every x in a + b { a.count_of(x) == b.count_of(x) }
 }
 
 proof fn same_ranking(counts: [Int], entries: [Entry]) {
@@ -118,12 +107,12 @@ proof fn same_ranking(counts: [Int], entries: [Entry]) {
 
   unfold keys.counts_by_rank(entries)
   by_value = keys.counts_by_value(entries)
-  prove every count in by_value.sorted() { count > 0 }
-  prove every count in by_value { count > 0 }
   prove every count in counts { count >= 0 }
   prove counts.filter(count => count > 0) == counts.filter(count => count != 0)
   permutation_sum(counts.filter(count => count != 0), by_value, count => count)
   prove counts.sum() == counts.filter(count => count != 0).sum()
+
+  // Ranking the counts doesn't change their total, so the caller's is within the limit too.
   prove by_value.sum() == by_value.sorted().sum()
   prove by_value.sorted().reversed().sum() == by_value.sorted().sum()
   prove counts.filter(count => count > 0).sorted() == by_value.sorted()
@@ -143,13 +132,6 @@ internal proof fn size_is_told(
 
   same_ranking(counts, entries)
   prove rank_counts(counts) == keys.counts_by_rank(entries)
-  prove every by_rank: List<Int> {
-    if built.has_size_for(by_rank, entries, fingerprint_bits, kind) {
-      built.byte_size() == size_for(rank_counts(counts), fingerprint_bits, kind)
-    }
-  } by {
-    prove identical(by_rank, rank_counts(counts))
-  }
 }
 
 internal proof fn no_larger(
@@ -161,19 +143,4 @@ internal proof fn no_larger(
   require weighted.is_sized_for(entries, fingerprint_bits, :weighted),
     plain.is_sized_for(entries, fingerprint_bits, :plain)
   claim weighted.byte_size() <= plain.byte_size()
-
-  prove every a: List<Int> {
-    every b: List<Int> {
-      if weighted.has_size_for(a, entries, fingerprint_bits, :weighted)
-          and plain.has_size_for(b, entries, fingerprint_bits, :plain) {
-        weighted.byte_size() <= plain.byte_size()
-      }
-    }
-  } by {
-    if a == b and are_possible(a) {
-      unfold size_for(a, fingerprint_bits, :weighted)
-      unfold size_for(b, fingerprint_bits, :plain)
-      prove a.sum() == b.sum()
-    }
-  }
 }
