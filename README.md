@@ -1,5 +1,5 @@
 # keyless
-A compact frozen table that returns a small value for each known key, without keeping the keys. Ten million names in 16 categories take 5.6 MB, however long the names are. Optional fingerprints reject most unknown keys.
+A compact frozen table that returns a small value for each known key, without keeping the keys. Ten million names in 16 categories take 5.6 MB, however long the names are. If a few values are common, a weighted table takes far less. Optional fingerprints reject most unknown keys.
 
 Add it to a Stet project with `stet add PATH/TO/keyless local/keyless`.
 
@@ -26,17 +26,49 @@ That prints `otter: 2` and `teapot: unknown`. demo/main.stet is a longer example
 
 | Call | What it does |
 |-|-|
-| `build(entries, seeds, fingerprint_bits = 0)` | Builds a table with the first seed for which peeling doesn't stall. A key is any text or bytes, and a value is any Int. |
+| `build(entries, seeds, fingerprint_bits = 0, kind = :plain)` | Builds a `:plain` or `:weighted` table with the first seed that doesn't stall. A key is any text or bytes, and a value is any Int. |
+| `saved_size(counts, fingerprint_bits = 0, kind = :plain)` | The exact `byte_size` that a table would have, from the number of distinct keys for each value. Their order doesn't matter, and zeros are ignored. |
 | `table.get(key)` | Returns a known key's value. For an unknown key, it returns none or one of the table's values. |
 | `table.bits_per_key()`, `table.byte_size()` | The size of the whole saved table. It takes about as much memory, and 8 bytes more for each distinct value if it was loaded. |
 | `table.false_accept_chance()` | The estimated chance that an unknown key gets a value. |
 | `table.key_count`, `table.seed` | The number of distinct keys, and the seed that was used. |
+| `table.kind()` | Whether it's `:plain` or `:weighted`. All the other calls work alike for both. |
 | `table.to_bytes()`, `Table.from_bytes(bytes)` | Save and load it, with a checksum. The format is at the top of saving.stet. |
 
-`build` fails with `:conflict` if a key has two different values, and says which two entries those are. It fails with `:every_seed_stalled` if no seed works. It also refuses an empty list of seeds, and more than 2^31 entries.
+`build` fails with `:conflict` if a key has two different values, and says which two entries those are. It fails with `:every_seed_stalled` if no seed works. It also refuses an empty list of seeds, and more than 2^31 entries. `saved_size` fails with `:negative_count`, or with `:too_many_keys` if the counts add up to more than 2^31.
+
+## Choosing a kind
+In a plain table every key costs the same. In a weighted one, a value that more keys have costs fewer bits for each.
+
+```stet
+counts = [9_000_000, 600_000, 200_000, 100_000, 100_000]
+size = keyless.saved_size(counts, kind: :weighted)  // 954,818 bytes
+built = keyless.build(entries, seeds, kind: :weighted)
+```
+
+**Choose weighted if room is short and some values are much commoner than others.** It's never larger, since you get the plain table if weighting would save nothing. In a large table, the cells take about 1.15 to 1.25 times the information that the values carry, plus the fingerprints.
+
+**Choose plain** if `saved_size` shows little gain, if there are many values and lookups have to be fast, or if a device has a release from before weighted tables. That refuses one with `:unknown_version(2)`.
+
+| Keys for each value | Fingerprint bits | Kind | Bytes | Build | Lookup |
+|-|-|-|-|-|-|
+| 9,000,000, 600,000, 200,000, 100,000, 100,000 | 0 | plain | 4,188,794 | 5.1 s | 70 ns |
+| | | weighted | 954,818 | 3.2 s | 60 ns |
+| The same | 8 | plain | 15,358,712 | 7.8 s | 220 ns |
+| | | weighted | 12,124,751 | 9.3 s | 390 ns |
+| 9,900,000, 100,000 | 0 | plain | 1,396,290 | 4.5 s | 35 ns |
+| | | weighted | 125,329 | 2.6 s | 50 ns |
+| 200,000 / i, for i from 1 to 200 | 0 | plain | 1,334,872 | 0.3 s | 55 ns |
+| | | weighted | 1,012,304 | 1.7 s | 220 ns |
+
+The times are the middle of three runs on one core of a busy server, where they varied by up to a factor of two. A lookup is the average over all the keys. In a weighted table a rare value takes longer than a common one, because its key goes through more rows of cells.
+
+**The kind changes what strangers get.** They get nothing or one of the table's values, but:
+- A plain table gives each value equally often. If the number of values isn't a power of two, it rejects some strangers even without fingerprints. In the first row above, it rejects 3 in 8.
+- A weighted table only rejects by fingerprints, so without them **every stranger gets a value.** That's usually a common one. In the first row, 94% get the commonest.
 
 ## Choosing seeds
-Up to a billion keys, fewer than one seed in ten stalls, so eight different ones are plenty. Near the limit of 2^31 it's about one in eight, because two keys may share a 64-bit hash.
+Up to a billion keys, fewer than one seed in ten stalls, so eight different ones are plenty. Near the limit of 2^31 it's about one in eight, because two keys may share a 64-bit hash. A weighted table is peeled in stages, and each stage gets four tries with a seed, so its seeds hardly ever stall unless two keys do share a hash.
 
 Fixed seeds give the same table from the same entries. **But if other people choose the keys that you build with or look up, use seeds that they can't guess:**
 
@@ -45,15 +77,15 @@ seeds = List.filled_by(8, _ => Random.bytes(8).load_le64(0))
 ```
 
 Someone who knows your seeds can do two things, even without the table. Neither makes a known key return a wrong value.
-- They can make `build` fail, by adding two keys for each seed that point to the same three cells.
+- They can make `build` fail, by adding two keys for each seed that point to the same three cells. For a weighted table, they can add more keys with a common value than it has room to tell from the rare ones.
 - They can pick unknown keys that are accepted far more often than the estimate says. With 1,000 keys and 16 fingerprint bits, it was 1 in 100, and not 1 in 65,536.
 
 ## Choosing fingerprint bits
 **Without fingerprints, most or all unknown keys get a value.** With `f` bits, from 0 to 32, at most about one in 2^f does. That doesn't hold against someone who has the table or knows its seed, since they can search for keys that it accepts.
 
-A cell has enough bits to number the distinct values, plus the fingerprint bits. There are about 1.3 cells for each key at a thousand keys, 1.18 at 100,000 and 1.12 at ten million. Each distinct value also takes 8 bytes.
+In a plain table, a cell has enough bits to number the distinct values, plus the fingerprint bits. There are about 1.3 cells for each key at a thousand keys, 1.18 at 100,000 and 1.12 at ten million. In either kind, each distinct value also takes 8 bytes, and each fingerprint bit costs the same.
 
-| Ten million keys, 16 values | Size | Bits per key | Unknown keys accepted |
+| Ten million keys, 16 values, plain | Size | Bits per key | Unknown keys accepted |
 |-|-|-|-|
 | No fingerprints | 5.6 MB | 4.47 | all |
 | 8 fingerprint bits | 16.8 MB | 13.40 | 1 in 256 |
@@ -61,15 +93,18 @@ A cell has enough bits to number the distinct values, plus the fingerprint bits.
 On one core of a server, each of those took 2 to 7 seconds to build, depending on the machine, and 50 bytes of memory for each key beyond the entries themselves. A lookup took 25 to 120 ns, depending on how much of the table was in the cache.
 
 ## What's proved and what's tested
-**Proved of `build`,** for any entries and seeds:
+**Proved of `build`,** for any entries and seeds, and for both kinds:
 - Every key of the table returns exactly its own value. That follows from the proof of peeling. `build` still looks up every entry before it returns, in case of a fault in the machine.
 - It never panics or hangs. It fails for an empty list of seeds, and otherwise for more than 2^31 entries, and the next two rules cover every other call.
 - It reports a conflict exactly when a key has two values. It names the earliest entry that contradicts another, and that key's first entry.
-- If there's no conflict, it uses the first seed that doesn't stall, and fails with `:every_seed_stalled` exactly when they all do. A seed stalls if there are some keys of which none has a cell that the others don't use, so that no order of peeling could finish.
-- `key_count` is the number of distinct keys. The table's size depends only on that, the number of distinct values and the fingerprint bits.
+- If there's no conflict, it uses the first seed that doesn't stall, and fails with `:every_seed_stalled` exactly when they all do. For a plain build, a seed stalls if there are some keys of which none has a cell that the others don't use, so that no order of peeling could finish. For a weighted one, the proof only says that whether a seed stalls doesn't depend on the other seeds.
+- `key_count` is the number of distinct keys. A plain table's size depends only on that, the number of distinct values and the fingerprint bits.
+- The saved size is exactly what `saved_size` tells for the number of distinct keys that each value has. A weighted table is never larger than the plain one, whichever seeds they have.
 - The table only ever returns values that were in your entries.
 
-**Proved of a table:**
+**Proved of `saved_size`:** it never panics or hangs, and it fails exactly when a count is negative or the total is above 2^31. The counts' order and any zeros make no difference, and it never tells a larger size for weighted than for plain.
+
+**Proved of a table** of either kind:
 - If it's saved and loaded, it's the same table, with the same answer for every key.
 - If its saved bytes are cut short, have more after them, or have any one byte changed, they're refused. `from_bytes` only accepts bytes that have a possible header, the size that it calls for and the right checksum.
 - `get` never panics or allocates, `to_bytes` never panics, and no bytes can make `from_bytes` panic or hang.
@@ -78,10 +113,12 @@ On one core of a server, each of those took 2 to 7 seconds to build, depending o
 **Where the proofs stop.** They don't cover running out of memory, and they take the standard library's claims about its sort, Map, SipHash and CRC-32 as given. They don't say that the hashing spreads keys well, so they'd still hold if nearly every seed stalled. They're about one release, and not about tables that an earlier one saved. Damage to several bytes is left to the checksum, which misses about one accident in four billion, and doesn't stop a forgery. A forged table can give any answers and report any `key_count`, so only load bytes from a source that you trust.
 
 **Only tested.**
-- That few seeds stall, which is counted for up to a million keys, and that a table has few spare cells.
+- That few seeds stall, which is counted for up to a million keys in plain tables and 131,071 in weighted ones, and that a table has few spare cells.
+- How much room weighting saves, and how fast it is. The proofs would still hold if it saved none.
+- That you get the very same table as from a plain build if weighting would save nothing, and that `kind` says which you got.
 - That every byte of a long key counts.
 - That `bits_per_key` divides the size by the keys, and that unknown keys are accepted as often as the estimate says.
-- That tables saved in version 1 of the format keep their answers. The tests have two such tables, of 3 keys and 20,000, and compare the package with a separate reader of the format. They compare the choice of cells in layouts of up to 2^32 cells.
-- That `from_bytes` takes no memory for a second copy of the cells, and only 8 bytes for each distinct value. If you use the list of bytes again afterward, Stet copies it for you first.
+- That tables saved in version 1 of the format keep their answers. The tests have two such tables, of 3 keys and 20,000, and compare the package with a separate reader of the format. They compare the choice of cells in layouts of up to 2^32 cells. Version 2 has one such table, and a separate reader too.
+- That `from_bytes` takes no memory for a second copy of the cells, and only 8 bytes for each distinct value and up to 32 for each stage of a weighted table. If you use the list of bytes again afterward, Stet copies it for you first.
 
-test/ten_million.stet runs the package at full size, and test/stalls.stet counts stalls in large tables.
+test/ten_million.stet and test/weighted.stet run the package at full size, and test/stalls.stet counts stalls in large tables.
