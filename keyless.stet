@@ -44,9 +44,14 @@ pub type Table {
   pub readonly key_count: KeyCount,
   values: List<Int>,
   body: Body,
+  default: Default?,
 }
   // `from_bytes` asks for these, so no table can be saved that it would refuse.
   claim @values.size <= @key_count and @body.suits(@values.size)
+  claim if @default is some(given) { given.key_count <= @key_count }
+
+// The value for keys that would get none, and how many of the table's own keys have it.
+data Default { value: Int, key_count: KeyCount }
 
 type Body = plain(Row) | weighted(Cascade)
 
@@ -65,6 +70,9 @@ pub fn Table.kind(self) -> Kind {
     :weighted(_) => :weighted
   }
 }
+
+// Returns none if the table was built without a default.
+pub fn Table.default_value(self) -> Int? { @default?.value }
 
 pub type BuildError = conflict(Conflict) | no_seeds | every_seed_stalled | too_many_entries
 
@@ -85,17 +93,22 @@ BuildError is Shown {
 // who knows them can pick keys that make them all stall. An entry may be repeated, and counts once.
 //
 // If a weighted table would be no smaller than the plain one, it builds the plain one.
+//
+// A table with a `default` returns that wherever it would return none. No entry needs to have it.
 pub fn build(
   entries: [Entry],
   seeds: [u64],
   fingerprint_bits: FingerprintBits = 0,
   kind: Kind = :plain,
+  default: Int? = none,
 ) -> Table fails BuildError {
   claim never panics
   claim terminates
   claim if succeeds {
     every entry in entries { result.get(entry.key) == entry.value }
   }
+
+  claim if succeeds { result.default_value() == default }
 
   // The table can't make up a value, even for a stranger.
   claim if succeeds {
@@ -128,17 +141,19 @@ pub fn build(
   }
 
   claim (fails :every_seed_stalled)
-    == (is_peeled and every seed in seeds { stalls(entries, seed, fingerprint_bits, kind) })
+    == (is_peeled
+      and every seed in seeds { stalls(entries, seed, fingerprint_bits, kind, default) })
 
   // The seed that's used is the first that doesn't stall.
   claim if succeeds {
-    seeds.has(result.seed) and not stalls(entries, result.seed, fingerprint_bits, kind)
+    seeds.has(result.seed) and not stalls(entries, result.seed, fingerprint_bits, kind, default)
   }
 
   claim if succeeds {
     any at in 0..seeds.size {
-      seeds[at] == result.seed
-        and every earlier in 0..at { stalls(entries, seeds[earlier], fingerprint_bits, kind) }
+      seeds[at] == result.seed and every earlier in 0..at {
+        stalls(entries, seeds[earlier], fingerprint_bits, kind, default)
+      }
     }
   }
 
@@ -149,9 +164,11 @@ pub fn build(
   for tried, seed in seeds {
     // A seed is only passed over because it stalled.
     invariant tried == 0 or not keys.has_conflict(entries)
-    invariant every earlier in 0..tried { stalls(entries, seeds[earlier], fingerprint_bits, kind) }
+    invariant every earlier in 0..tried {
+      stalls(entries, seeds[earlier], fingerprint_bits, kind, default)
+    }
 
-    attempt = table_for(entries, values, codes, seed, fingerprint_bits, kind) catch found {
+    attempt = table_for(entries, values, codes, seed, fingerprint_bits, kind, default) catch found {
       fail :conflict(found)
     }
 
@@ -177,6 +194,7 @@ fn table_for(
   seed: u64,
   fingerprint_bits: FingerprintBits,
   kind: Kind,
+  default: Int?,
 ) -> Table? fails Conflict {
   proved require entries.size <= max_keys and are_codes(codes, values, entries)
   proved require are_values_of(values, entries)
@@ -208,9 +226,14 @@ fn table_for(
     same_knots(entries, seed, hashed, equations_for(hashed, codes), Layout.for_keys(hashed.size))
   }
 
+  counted = default.map(value => Default {
+    value,
+    key_count: hashed.count(item => values[codes[item.position]] == value),
+  })
+
   built = try match kind {
-    :plain => plain_table(hashed, codes, values, seed, fingerprint_bits)
-    :weighted => smaller_table(hashed, codes, values, seed, fingerprint_bits)
+    :plain => plain_table(hashed, codes, values, seed, fingerprint_bits, counted)
+    :weighted => smaller_table(hashed, codes, values, seed, fingerprint_bits, counted)
   }
 
   proof {
@@ -227,6 +250,7 @@ fn plain_table(
   values: [Int],
   seed: u64,
   fingerprint_bits: FingerprintBits,
+  default: Default?,
 ) -> Table? {
   proved require are_coded(hashed, codes, values.size)
   proved require every count in count_by_code(hashed, codes, values.size) { count > 0 }
@@ -247,7 +271,14 @@ fn plain_table(
   equations = equations_for(hashed, codes)
   layout = Layout.for_keys(equations.size)
   cells = try peeling.solve(equations, layout, code_width(values.size) + fingerprint_bits)
-  built = Table { seed, key_count: equations.size, values, body: :plain(Row { layout, cells }) }
+  built = Table {
+    seed,
+    key_count: equations.size,
+    values,
+    body: :plain(Row { layout, cells }),
+    default,
+  }
+
   proof has_plain_size(built, count_by_code(hashed, codes, values.size), fingerprint_bits)
   prove every k in 0..hashed.size {
     built.value_for(hashed[k].hash) == values[codes[hashed[k].position]]
@@ -269,11 +300,17 @@ spec fn Table.is_plain_with(self, fingerprint_bits: FingerprintBits) -> Bool {
 
 // For a weighted table, this only says that whether a seed stalls doesn't depend on the other
 // seeds.
-spec fn stalls(entries: [Entry], seed: u64, fingerprint_bits: FingerprintBits, kind: Kind) -> Bool {
+spec fn stalls(
+  entries: [Entry],
+  seed: u64,
+  fingerprint_bits: FingerprintBits,
+  kind: Kind,
+  default: Int?,
+) -> Bool {
   if kind == :plain { return has_knot(entries, seed) }
   if entries.size > max_keys { return false }
   (values, codes) = assign_codes(entries)
-  table_for(entries, values, codes, seed, fingerprint_bits, kind) returns none
+  table_for(entries, values, codes, seed, fingerprint_bits, kind, default) returns none
 }
 
 // Peeling stalls if there's a knot: some keys, of which none has a cell that the others don't use.
@@ -299,17 +336,18 @@ spec fn is_knot(knot: [Int], entries: [Entry], seed: u64, layout: Layout) -> Boo
 }
 
 // Returns the value of a key that the table was built with. For any other key it returns either
-// none or one of the table's values.
+// one of the table's values or its default, which is none if it wasn't given one.
 pub inline fn Table.get(self, key: [u8]) -> Int? {
   claim never panics
   claim never allocates
-  claim if result is some(value) { @values.has(value) }
-  claim result == @value_for(keys.hash(key, @seed))
+  claim if result is some(value) { @values.has(value) or @default_value() == value }
+  claim if @default_value() is not none { result is not none }
+  claim result == (@value_for(keys.hash(key, @seed)) else @default_value())
 
   hash = keys.hash(key, @seed)
   match @body {
-    :plain(row) => @values.get(row.code_of(hash))
-    :weighted(staged) => @values[try staged.rank_of(hash)]
+    :plain(row) => @values.get(row.code_of(hash)) else @default_value()
+    :weighted(staged) => staged.rank_of(hash).map(rank => @values[rank]) else @default_value()
   }
 }
 
@@ -329,17 +367,29 @@ spec fn Table.value_for(self, hash: u64) -> Int? {
   }
 }
 
-// Estimates the chance, from 0 to 1, that `get` returns a value for an unknown key. It doesn't hold
-// for keys that were chosen by someone who has the table or knows its seed.
+// Estimates the chance, from 0 to 1, that `get` gives an unknown key a value other than the
+// default. It doesn't hold for keys that were chosen by someone who has the table or knows its
+// seed.
 pub fn Table.false_accept_chance(self) -> F64 {
   // A stranger either has the same 64-bit hash as a known key, or gets a random code.
-  same_hash = F64(@key_count) / 2.0.powi(64)
+  same_hash = F64(@key_count - (@default?.key_count else 0)) / 2.0.powi(64)
   code_is_listed = match @body {
-    :plain(row) => F64(@values.size) / 2.0.powi(row.cells.width)
-    :weighted(staged) => 2.0.powi(-staged.plan.fingerprint_bits())
+    :plain(row) =>
+      F64(@values.count(value => @default_value() != value)) / 2.0.powi(row.cells.width)
+    :weighted(staged) if @default is none => 2.0.powi(-staged.plan.fingerprint_bits())
+    :weighted(staged) => @chance_of_other_values(staged.plan)
   }
 
   code_is_listed + (1.0 - code_is_listed) * same_hash
+}
+
+fn Table.chance_of_other_values(self, planned: Plan) -> F64 {
+  var chance = 0.0
+  for rank, value in @values {
+    if @default_value() != value { chance += planned.chance_of(rank) }
+  }
+
+  chance
 }
 
 fn equations_for(hashed: [Hashed], codes: [u32]) -> List<Equation> {

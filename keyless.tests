@@ -521,3 +521,68 @@ test "a weighted table says that it's in a version that earlier releases don't k
   bytes[4] = 3
   expect Table.from_bytes(with_checksum_mended(bytes)) fails :unknown_version(3)
 }
+
+test "a lookup that would return nothing returns the default" {
+  entries = [Entry { key: "heron", value: 1 }, Entry { key: "otter", value: 2 }]
+  kind = each(Kind.all)
+  default: Int? = each(none, 0, Int.min_value(), Int.max_value())
+  built = build(entries, some_seeds, 32, kind, default)
+  expect built.get("heron") == 1 and built.get("otter") == 2
+  expect built.get("teapot") == default and built.get("") == default
+  expect built.default_value() == default
+}
+
+test "a table of no keys gives every key its default" (key: List<u8>) {
+  built = build([], some_seeds, each(0, 8), each(Kind.all), default: -7)
+  expect built.get(key) == -7 and built.false_accept_chance() == 0.0
+}
+
+test "a key that has both the default and another value is refused" {
+  names = numbered("name", 1000)
+  entries = entries_with(names, [990, 10]) + [Entry { key: "name 7", value: 1 }]
+  expect build(entries, some_seeds, 8, each(Kind.all), default: each(0, 1)) fails :conflict(
+    Conflict { first: 7, second: 1000 }
+  )
+}
+
+// Each stranger has to get a value from 0 to 4.
+fn expect_true_chance(built: Table, stranger_count: Size) {
+  var others = 0
+  for i in 0..stranger_count {
+    answer = built.get(u64(i).le_bytes())
+    expect answer is some(0..=4)
+    others += Int(answer != built.default_value())
+  }
+
+  chance = built.false_accept_chance()
+  expected = F64(stranger_count) * chance
+  expect (F64(others) - expected).abs() <= 4.0 * (expected * (1.0 - chance)).sqrt()
+}
+
+test "strangers get a default that no entry has as often as the table says" {
+  set_time_limit(120s)
+  names = numbered("name", 100_000)
+  entries = entries_with(names, [0, 25_000, 25_000, 25_000, 25_000])
+  built = build(entries, some_seeds, 8, each(Kind.all), default: 0)
+  expect entries.all(entry => built.get(entry.key) == entry.value)
+  expect built.false_accept_chance() <= 0.004
+  expect_true_chance(built, 2_000_000)
+}
+
+test "strangers get the default as often as the table says, however many entries have it" {
+  set_time_limit(120s)
+  counts: List<Int> = each([4500, 300, 199, 1], [2000, 2000, 1000], [3, 2, 1])
+  names = numbered("name", counts.sum())
+  bits = each(0, 1, 2, 8, 32)
+  built = build(entries_with(names, counts), some_seeds, bits, each(Kind.all), each(0, 1, 3, 4))
+  expect built.false_accept_chance() <= 1.00001 * 2.0.powi(-bits)
+  expect_true_chance(built, 20_000)
+}
+
+test "the estimate doesn't count a stranger that has the hash of a key with the default" {
+  names = numbered("name", 1 << 15)
+  entries = entries_with(names, [1 << 14, 1 << 14])
+  built = build(entries, some_seeds, 32, each(Kind.all), default: 0)
+  beyond_fingerprint = built.false_accept_chance() - 2.0.powi(-33)
+  expect (beyond_fingerprint / 2.0.powi(-50) - 1.0).abs() < 0.00001
+}

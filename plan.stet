@@ -84,6 +84,20 @@ spec fn fingerprint_width(stages: [Stage]) -> Int {
   if stages.size > 0 and stages[0].role == :fingerprint { stages[0].width } else { 0 }
 }
 
+// The chance that a stranger ends with a rank, given that it reads a random word from each stage.
+pub fn Plan.chance_of(self, rank: Size) -> F64 {
+  var filtered = 0.0, on_course = 1.0
+  for stage in @stages {
+    if rank < stage.first { break }
+
+    one_word = 2.0.powi(-stage.width)
+    if stage.role == :filter and stage.first == rank { filtered += on_course * (1.0 - one_word) }
+    on_course *= one_word
+  }
+
+  filtered + on_course
+}
+
 // `counts` has the number of keys for each value, by rank. A saved table holds its plan, so how
 // it's chosen is free to change.
 pub fn Plan.for_counts(counts: [Int], fingerprint_bits: StageWidth) -> Plan {

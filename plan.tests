@@ -55,3 +55,13 @@ test "any split takes little more room than the information in it" (draws: Draws
   size = F64(byte_size(Plan.for_counts(counts, 0).stages))
   expect size <= 1.4 * information_in_bytes(counts) + 100.0 * F64(counts.size)
 }
+
+test "the ranks' chances add up to that of passing the fingerprint" (
+  draws: Draws,
+  bits: StageWidth,
+) {
+  planned = Plan.for_counts(counts_of(draws), bits)
+  var total = 0.0
+  for rank in 0..draws.size { total += planned.chance_of(rank) }
+  expect (total / 2.0.powi(-bits) - 1.0).abs() < 0.000_000_001
+}

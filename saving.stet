@@ -186,7 +186,7 @@ pub fn Table.from_bytes(take bytes: List<u8>) -> Table fails LoadError {
     load_weighted(bytes, body_start, value_count)
   }
 
-  Table { seed, key_count, values, body: body else fail :damaged }
+  Table { seed, key_count, values, default: none, body: body else fail :damaged }
 }
 
 // Like `load_weighted`, this takes a saved table without its checksum.

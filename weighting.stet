@@ -9,6 +9,7 @@ fn smaller_table(
   values: [Int],
   seed: u64,
   fingerprint_bits: FingerprintBits,
+  default: Default?,
 ) -> Table? {
   proved require are_coded(hashed, codes, values.size)
   proved require every count in count_by_code(hashed, codes, values.size) { count > 0 }
@@ -26,12 +27,12 @@ fn smaller_table(
   counts = count_by_code(hashed, codes, values.size)
   prove rank_counts(counts).size == values.size
   planned = weighted_plan(rank_counts(counts), fingerprint_bits)
-    else return plain_table(hashed, codes, values, seed, fingerprint_bits)
+    else return plain_table(hashed, codes, values, seed, fingerprint_bits, default)
 
   (by_rank, rank_of) = rank_values(values, counts)
   ranked = hashed.map(item => Ranked { hash: item.hash, rank: rank_of[codes[item.position]] })
   staged = try cascade.solve(ranked, planned)
-  Table { seed, key_count: hashed.size, values: by_rank, body: :weighted(staged) }
+  Table { seed, key_count: hashed.size, values: by_rank, body: :weighted(staged), default }
 }
 
 // Returns the values with the commonest first, and each code's rank. Values with the same count
