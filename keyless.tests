@@ -197,21 +197,30 @@ fn weighted_sample() -> List<u8> {
   build(entries_with(numbered("name", 600), [594, 3, 3]), some_seeds, 1, :weighted).to_bytes()
 }
 
+fn default_sample(kind: Kind, default: Int) -> List<u8> {
+  names = numbered("name", 600)
+  build(entries_with(names, [594, 3, 3]), some_seeds, 1, kind, default).to_bytes()
+}
+
+fn samples() -> List<List<u8>> {
+  [saved_sample(), weighted_sample(), default_sample(:plain, -7), default_sample(:weighted, -7)]
+}
+
 test "any flipped bit is refused" {
-  saved = each(saved_sample(), weighted_sample())
+  saved = each(samples())
   for bit in 0..saved.size * 8 {
     var bytes = copy saved
     bytes[bit / 8] ^= u8(1) << (bit % 8)
     match bit / 8 {
       0..=3 => expect Table.from_bytes(bytes) fails :not_a_table
-      4 => expect Table.from_bytes(bytes) fails :unknown_version(_)
+      4 if bytes[4] is not 1..=4 => expect Table.from_bytes(bytes) fails :unknown_version(_)
       else => expect Table.from_bytes(bytes) fails :damaged
     }
   }
 }
 
 test "a table that's cut short or has more after it is refused" {
-  saved = each(saved_sample(), weighted_sample())
+  saved = each(samples())
   for size in 0..4 { expect Table.from_bytes(saved[..size]) fails :not_a_table }
   for size in 4..saved.size { expect Table.from_bytes(saved[..size]) fails :damaged }
   expect Table.from_bytes(saved + [0]) fails :damaged
@@ -287,7 +296,7 @@ const saved_with_windows: [u8] = embed "golden/version_1_windows.keyl"
 test "a table of many windows that was saved in version 1 still gives its answers" {
   loaded = Table.from_bytes(saved_with_windows)
   expect loaded.seed == 0xfedc_ba98_7654_3210 and loaded.key_count == 20_000
-  expect loaded.kind() == :plain
+  expect loaded.kind() == :plain and loaded.default_value() is none
   for i, name in numbered("name", 20_000) { expect loaded.get(name) == i % 3 }
 
   strangers = numbered("stranger", 1000)
@@ -503,6 +512,7 @@ const saved_weighted: [u8] = embed "golden/version_2.keyl"
 test "a table that was saved in version 2 still gives its answers" {
   loaded = Table.from_bytes(saved_weighted)
   expect loaded.kind() == :weighted and loaded.seed == 0xfedc_ba98_7654_3210
+  expect loaded.default_value() is none
 
   names = numbered("name", 25_000)
   for entry in entries_with(names, [500, 22_000, 500, 1400, 300, 290, 10]) {
@@ -514,26 +524,37 @@ test "a table that was saved in version 2 still gives its answers" {
   }
 }
 
+test "a weighted table is built byte for byte as it was before there were defaults" {
+  names = numbered("name", 25_000)
+  entries = entries_with(names, [500, 22_000, 500, 1400, 300, 290, 10])
+  expect build(entries, [0xfedc_ba98_7654_3210], 1, :weighted).to_bytes() == saved_weighted
+}
+
 test "a weighted table says that it's in a version that earlier releases don't know" {
   var bytes = weighted_sample()
   expect bytes[..5] == "KEYL".bytes + [2]
 
-  bytes[4] = 3
-  expect Table.from_bytes(with_checksum_mended(bytes)) fails :unknown_version(3)
+  bytes[4] = 5
+  expect Table.from_bytes(with_checksum_mended(bytes)) fails :unknown_version(5)
+}
+
+// A test that calls this runs with the table as it is, and again after saving and loading it.
+fn Table.or_loaded(self) -> Table {
+  if each(false, true) { Table.from_bytes(@to_bytes()) } else { self }
 }
 
 test "a lookup that would return nothing returns the default" {
   entries = [Entry { key: "heron", value: 1 }, Entry { key: "otter", value: 2 }]
   kind = each(Kind.all)
   default: Int? = each(none, 0, Int.min_value(), Int.max_value())
-  built = build(entries, some_seeds, 32, kind, default)
+  built = build(entries, some_seeds, 32, kind, default).or_loaded()
   expect built.get("heron") == 1 and built.get("otter") == 2
   expect built.get("teapot") == default and built.get("") == default
   expect built.default_value() == default
 }
 
 test "a table of no keys gives every key its default" (key: List<u8>) {
-  built = build([], some_seeds, each(0, 8), each(Kind.all), default: -7)
+  built = build([], some_seeds, each(0, 8), each(Kind.all), default: -7).or_loaded()
   expect built.get(key) == -7 and built.false_accept_chance() == 0.0
 }
 
@@ -563,7 +584,7 @@ test "strangers get a default that no entry has as often as the table says" {
   set_time_limit(120s)
   names = numbered("name", 100_000)
   entries = entries_with(names, [0, 25_000, 25_000, 25_000, 25_000])
-  built = build(entries, some_seeds, 8, each(Kind.all), default: 0)
+  built = build(entries, some_seeds, 8, each(Kind.all), default: 0).or_loaded()
   expect entries.all(entry => built.get(entry.key) == entry.value)
   expect built.false_accept_chance() <= 0.004
   expect_true_chance(built, 2_000_000)
@@ -582,7 +603,27 @@ test "strangers get the default as often as the table says, however many entries
 test "the estimate doesn't count a stranger that has the hash of a key with the default" {
   names = numbered("name", 1 << 15)
   entries = entries_with(names, [1 << 14, 1 << 14])
-  built = build(entries, some_seeds, 32, each(Kind.all), default: 0)
+  built = build(entries, some_seeds, 32, each(Kind.all), default: 0).or_loaded()
   beyond_fingerprint = built.false_accept_chance() - 2.0.powi(-33)
   expect (beyond_fingerprint / 2.0.powi(-50) - 1.0).abs() < 0.00001
+}
+
+test "a default is saved before the checksum, in a version that earlier releases don't know" {
+  names = numbered("name", 600)
+  (kind, version) = each((Kind.plain, u8(3)), (Kind.weighted, u8(4)))
+  var expected = build(entries_with(names, [594, 3, 3]), some_seeds, 1, kind).to_bytes()
+  expected[4] = version
+  expected.truncate(expected.size - 4)
+  expected.extend(try codec.from_hex("f9ffffffffffffff" + "00000000" + "00000000"))
+  expect default_sample(kind, -7) == with_checksum_mended(expected)
+}
+
+test "a default that's missing or has too many keys is refused, even with the right checksum" {
+  var missing = each(build([], some_seeds).to_bytes(), saved_sample(), weighted_sample())
+  missing[4] += 2
+  expect Table.from_bytes(with_checksum_mended(missing)) fails :damaged
+
+  var too_many = default_sample(each(Kind.all), -7)
+  too_many.store_le32(too_many.size - 8, each(601, 0xffff_ffff))
+  expect Table.from_bytes(with_checksum_mended(too_many)) fails :damaged
 }

@@ -1,7 +1,7 @@
 // Saves a table as bytes, so that it can be built on one machine and used on another.
 //
-// A plain table is in version 1 of the format, and a weighted one is in version 2. Numbers are
-// little-endian. Version 1 is:
+// Without a default, a plain table is in version 1 of the format, and a weighted one is in
+// version 2. Numbers are little-endian. Version 1 is:
 //
 //   4 bytes   "KEYL"
 //   1 byte    the format's version, which is 1
@@ -36,6 +36,11 @@
 //     its cells, packed and padded as in version 1
 //   4 bytes   the CRC-32 of all that comes before
 //
+// Versions 3 and 4 are versions 1 and 2 with a default, which comes just before the checksum:
+//
+//   8 bytes   its value
+//   4 bytes   the number of keys that have it
+//
 // The version also stands for how a key is hashed, pointed at its cells and given a fingerprint.
 // version_1.tests and version_2.tests spell those out.
 
@@ -46,6 +51,8 @@ import crc
 const magic = "KEYL"
 const plain_version: u8 = 1
 const weighted_version: u8 = 2
+const added_for_default: u8 = 2
+const last_version = weighted_version + added_for_default
 const header_size = 30
 const value_size = 8
 const checksum_size = 4
@@ -56,7 +63,7 @@ LoadError is Shown {
   fn text(self) -> Text {
     match self {
       :not_a_table => "these bytes aren't a saved table"
-      :unknown_version(version) => "the table is in version {version} of the format, and only versions {plain_version} and {weighted_version} can be read"
+      :unknown_version(version) => "the table is in version {version} of the format, and only versions {plain_version} to {last_version} can be read"
       :damaged => "the saved table is damaged or incomplete"
     }
   }
@@ -64,7 +71,9 @@ LoadError is Shown {
 
 // The number of bytes that `to_bytes` returns. The table takes about as much memory, except that
 // one that was loaded holds its list of values twice.
-pub fn Table.byte_size(self) -> Int { size_with(@values.size, @body.byte_size()) }
+pub fn Table.byte_size(self) -> Int {
+  size_with(@values.size, @body.byte_size(), @default is not none)
+}
 
 fn Body.byte_size(self) -> Size {
   match self {
@@ -73,9 +82,21 @@ fn Body.byte_size(self) -> Size {
   }
 }
 
-// The body is all that comes between the values and the checksum.
-fn size_with(value_count: KeyCount, body_size: Size) -> Int {
-  header_size + value_count * value_size + body_size + checksum_size
+// The body is all that comes between the values and the default or the checksum.
+fn size_with(value_count: KeyCount, body_size: Size, has_default: Bool) -> Int {
+  header_size + value_count * value_size + body_size + default_size(has_default) + checksum_size
+}
+
+fn default_size(has_default: Bool) -> Size {
+  if has_default { value_size + 4 } else { 0 }
+}
+
+fn Table.version(self) -> u8 {
+  if @default is none { @body.version() } else { @body.version() + added_for_default }
+}
+
+fn Body.version(self) -> u8 {
+  if self is :plain(_) { plain_version } else { weighted_version }
 }
 
 // The size of the whole saved table, with its header and its list of values, divided among its
@@ -90,8 +111,8 @@ pub fn Table.to_bytes(self) -> List<u8> {
   bytes.reserve(@byte_size())
   bytes.extend(magic)
   match @body {
-    :plain(row) => bytes.extend([plain_version, u8(row.cells.width)])
-    :weighted(_) => bytes.extend([weighted_version, 0])
+    :plain(row) => bytes.extend([@version(), u8(row.cells.width)])
+    :weighted(_) => bytes.extend([@version(), 0])
   }
 
   bytes.put_le64(@seed)
@@ -115,6 +136,7 @@ pub fn Table.to_bytes(self) -> List<u8> {
   }
 
   put_body(edit bytes, @body)
+  put_default(edit bytes, @default)
   spec body = bytes
   bytes.put_le32(crc.crc32(0, bytes))
   prove bytes[..bytes.size - checksum_size] == body and bytes[..header_size] == header
@@ -152,6 +174,15 @@ fn put_stage(edit bytes: List<u8>, stage: Stage) {
   bytes.put_le32(stage.layout.window_count)
 }
 
+fn put_default(edit bytes: List<u8>, default: Default?) {
+  claim bytes.size == old bytes.size + default_size(default is not none)
+  claim (old bytes).is_prefix_of(bytes) and has_default_at(bytes, old bytes.size, default)
+
+  given = default else return
+  bytes.put_le64(u64.wrap(given.value))
+  bytes.put_le32(u32(given.key_count))
+}
+
 // Loads what `to_bytes` saved. The table keeps its cells in the list that it's given, so a device
 // doesn't need room for a second copy. The checksum catches accidents, and not forgeries.
 pub fn Table.from_bytes(take bytes: List<u8>) -> Table fails LoadError {
@@ -167,7 +198,7 @@ pub fn Table.from_bytes(take bytes: List<u8>) -> Table fails LoadError {
 
   if not bytes.starts_with(magic) { fail :not_a_table }
   version = bytes.get(4) else fail :damaged
-  if version != plain_version and version != weighted_version { fail :unknown_version(version) }
+  if not (plain_version <= version <= last_version) { fail :unknown_version(version) }
 
   end = bytes.size - checksum_size
   if end < header_size or bytes.load_le32(end) != crc.crc32(0, bytes[..end]) { fail :damaged }
@@ -176,20 +207,30 @@ pub fn Table.from_bytes(take bytes: List<u8>) -> Table fails LoadError {
   key_count = KeyCount.of(bytes.load_le32(14)) else fail :damaged
   value_count = Int(bytes.load_le32(18))
   body_start = header_size + value_count * value_size
-  if value_count > key_count or body_start > end { fail :damaged }
+  has_default = version > weighted_version
+  body_end = end - default_size(has_default)
+  if value_count > key_count or body_start > body_end { fail :damaged }
+
+  var default: Default? = none, body_version = version
+  if has_default {
+    default_count = bytes.load_le32(body_end + value_size)
+    if default_count > key_count { fail :damaged }
+    default = Default { value: Int.wrap(bytes.load_le64(body_end)), key_count: default_count }
+    body_version -= added_for_default
+  }
 
   values = bytes[header_size..body_start].load_le64s(value => Int.wrap(value))
-  bytes.truncate(end)
-  body = if version == plain_version {
+  bytes.truncate(body_end)
+  body = if body_version == plain_version {
     load_plain(bytes, body_start, value_count)
   } else {
     load_weighted(bytes, body_start, value_count)
   }
 
-  Table { seed, key_count, values, default: none, body: body else fail :damaged }
+  Table { seed, key_count, values, default, body: body else fail :damaged }
 }
 
-// Like `load_weighted`, this takes a saved table without its checksum.
+// Like `load_weighted`, this takes a saved table up to the end of its body.
 fn load_plain(take bytes: List<u8>, body_start: Size, value_count: KeyCount) -> Body? {
   proved require header_size <= body_start <= bytes.size
   claim never panics
@@ -268,25 +309,28 @@ fn load_stage(bytes: [u8], start: Size) -> Stage? {
 // The format at the top of this file. It says nothing of the bits that pad the cells' last byte.
 spec fn Table.is_saved_as(self, bytes: [u8]) -> Bool {
   end = bytes.size - checksum_size
-  end >= header_size
+  body_end = end - default_size(@default is not none)
+  body_end >= header_size
     and @is_header(bytes)
     and has_values(bytes, @values)
     and @body.is_saved_in(
-      bytes[..end],
-      bytes[4],
+      bytes[..body_end],
+      @body.version(),
       header_size + @values.size * value_size,
       @values.size,
     )
+    and has_default_at(bytes, body_end, @default)
     and bytes.load_le32(end) == crc.crc32(0, bytes[..end])
 }
 
 spec fn Table.is_header(self, bytes: [u8]) -> Bool {
   bytes.size >= header_size
     and bytes[..4] == magic.bytes
+    and bytes[4] == @version()
     and bytes.load_le64(6) == @seed
     and bytes.load_le32(14) == @key_count
     and bytes.load_le32(18) == @values.size
-    and @body.is_in_header(bytes, bytes[4])
+    and @body.is_in_header(bytes, @body.version())
 }
 
 spec fn Body.is_in_header(self, bytes: [u8], version: u8) -> Bool {
@@ -301,7 +345,7 @@ spec fn Body.is_in_header(self, bytes: [u8], version: u8) -> Bool {
   }
 }
 
-// `bytes` is a saved table without its checksum.
+// `bytes` is a saved table up to the end of its body.
 spec fn Body.is_saved_in(
   self,
   bytes: [u8],
@@ -335,6 +379,13 @@ spec fn has_stage(bytes: [u8], start: Int, stage: Stage) -> Bool {
     and bytes.load_le32(start + 2) == stage.first
     and bytes.load_le32(start + 6) == stage.layout.segment_size
     and bytes.load_le32(start + 10) == stage.layout.window_count
+}
+
+spec fn has_default_at(bytes: [u8], start: Int, default: Default?) -> Bool {
+  given = default else return true
+  0 <= start <= bytes.size - default_size(true)
+    and Int.wrap(bytes.load_le64(start)) == given.value
+    and bytes.load_le32(start + value_size) == given.key_count
 }
 
 spec fn has_values(bytes: [u8], values: [Int]) -> Bool {

@@ -39,10 +39,14 @@ pub fn saved_size(counts: [Int], fingerprint_bits: FingerprintBits = 0, kind: Ki
 
   by_rank = rank_counts(counts)
   if kind == :weighted and weighted_plan(by_rank, fingerprint_bits) is some(planned) {
-    return size_with(by_rank.size, Int(plan.byte_size(planned.stages)))
+    return size_with(by_rank.size, Int(plan.byte_size(planned.stages)), has_default: false)
   }
 
-  size_with(by_rank.size, plain_cells_size(key_count, by_rank.size, fingerprint_bits))
+  size_with(
+    by_rank.size,
+    plain_cells_size(key_count, by_rank.size, fingerprint_bits),
+    has_default: false,
+  )
 }
 
 // Leaves out the zeros, and puts the largest first.
