@@ -355,6 +355,13 @@ test "no size is told for a negative count, or for too many keys" {
   expect saved_size([1 << 31, 1, Int.min_value()], 0, kind) fails :negative_count
   expect saved_size([1 << 31, 1], 0, kind) fails :too_many_keys
   expect saved_size([1, Int.max_value(), Int.max_value()], 0, kind) fails :too_many_keys
+  expect saved_size([1 << 31, 1], 0, kind, default_count: -1) fails :negative_count
+  expect saved_size(
+    [1],
+    0,
+    kind,
+    default_count: each(1 << 31, Int.max_value()),
+  ) fails :too_many_keys
 }
 
 test "the size that's told for a weighted table is within its limit" {
@@ -626,4 +633,26 @@ test "a default that's missing or has too many keys is refused, even with the ri
   var too_many = default_sample(each(Kind.all), -7)
   too_many.store_le32(too_many.size - 8, each(601, 0xffff_ffff))
   expect Table.from_bytes(with_checksum_mended(too_many)) fails :damaged
+}
+
+test "with a default, each key returns its value, and the size is the one that's told" (
+  scales: Scales,
+  default_scale: Scale,
+  bits: FingerprintBits,
+  seed: u64,
+) {
+  (counts, default_count) = (counts_of(scales), (1 << default_scale) - 1)
+  names = numbered("name", counts.sum() + default_count)
+  var entries = entries_with(names, counts + [default_count]), rng = random.new(seed)
+  entries += copy entries[entries.size / 2..]
+  rng.shuffle(edit entries)
+
+  kind = each(Kind.all)
+  built = build(entries, [seed] + some_seeds, bits, kind, default: counts.size)
+  expect entries.all(entry => built.get(entry.key) == entry.value)
+  expect built.key_count == names.size
+
+  saved = built.to_bytes()
+  expect saved.size == saved_size(counts, bits, kind, default_count)
+  expect Table.from_bytes(saved) == built
 }

@@ -15,38 +15,44 @@ SizeError is Shown {
 
 // Returns the `byte_size` of the table that `build` would give. `counts` has the number of distinct
 // keys for each value, in any order, and zeros are ignored.
-pub fn saved_size(counts: [Int], fingerprint_bits: FingerprintBits = 0, kind: Kind = :plain) -> Int
-    fails SizeError {
+//
+// For a table with a default, give the number of keys that have it as `default_count`, even if
+// that's 0, and leave them out of `counts`.
+pub fn saved_size(
+  counts: [Int],
+  fingerprint_bits: FingerprintBits = 0,
+  kind: Kind = :plain,
+  default_count: Int? = none,
+) -> Int fails SizeError {
   claim never panics
   claim terminates
 
-  spec has_negative = any count in counts { count < 0 }
+  spec given = counts + [default_count else 0]
+  spec has_negative = any count in given { count < 0 }
   claim (fails :negative_count) == has_negative
-  claim (fails :too_many_keys) == (not has_negative and counts.sum() > 1 << 31)
+  claim (fails :too_many_keys) == (not has_negative and given.sum() > 1 << 31)
   claim if succeeds {
-    result == size_for(rank_counts(counts), fingerprint_bits, kind)
+    result == size_for(rank_counts(given), fingerprint_bits, kind)
   }
 
-  if counts.any(count => count < 0) { fail :negative_count }
+  all_counts = counts + [default_count else 0]
+  if all_counts.any(count => count < 0) { fail :negative_count }
 
   var key_count = 0
-  for at, count in counts {
-    invariant key_count == counts[..at].sum() and 0 <= key_count <= max_keys
+  for at, count in all_counts {
+    invariant key_count == all_counts[..at].sum() and 0 <= key_count <= max_keys
 
     if count > max_keys - key_count { fail :too_many_keys }
     key_count += count
   }
 
-  by_rank = rank_counts(counts)
+  by_rank = rank_counts(all_counts)
+  has_default = default_count is not none
   if kind == :weighted and weighted_plan(by_rank, fingerprint_bits) is some(planned) {
-    return size_with(by_rank.size, Int(plan.byte_size(planned.stages)), has_default: false)
+    return size_with(by_rank.size, Int(plan.byte_size(planned.stages)), has_default)
   }
 
-  size_with(
-    by_rank.size,
-    plain_cells_size(key_count, by_rank.size, fingerprint_bits),
-    has_default: false,
-  )
+  size_with(by_rank.size, plain_cells_size(key_count, by_rank.size, fingerprint_bits), has_default)
 }
 
 // Leaves out the zeros, and puts the largest first.
