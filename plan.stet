@@ -9,6 +9,10 @@
 // A digit takes at least a bit, which is too much for a value that has most of the keys. So a
 // filter comes before that digit. It only holds the rarer values' keys, and a key that it doesn't
 // match has the common value. The digit is then only needed for the few that it matches by chance.
+//
+// A sifted plan gives rank 0 to a table's default. Its first filter and digit send most strangers
+// there too, so they serve as fingerprints, which the default's own keys don't pay for. Those keys
+// can't just be dropped, since the ones that matched by chance would get another value.
 
 import ./cells { packed_size }
 import ./layout { KeyCount, Layout, max_keys }
@@ -27,7 +31,10 @@ pub const description_size = 14
 // A stage's row is one byte of salt, and then its cells.
 pub fn Stage.row_size(self) -> Size { 1 + packed_size(@layout.cell_count(), @width) }
 
-pub type Plan { pub readonly stages: List<Stage>, pub readonly value_count: KeyCount }
+// A sifted plain table has a rank for its default, and one for each code of up to 31 bits.
+pub type RankCount = Int where 0 <= it <= max_keys + 1
+
+pub type Plan { pub readonly stages: List<Stage>, pub readonly value_count: RankCount }
   claim is_complete(@stages, @value_count)
 
 // The stages' digits lead to each of the values, and to nothing else.
@@ -50,7 +57,7 @@ pub spec fn count_ranks(stages: [Stage]) -> Int {
   if last.role == :digit { last.first + (before - last.first) * (1 << last.width) } else { before }
 }
 
-pub fn Plan.of(take stages: List<Stage>, value_count: KeyCount) -> Plan? {
+pub fn Plan.of(take stages: List<Stage>, value_count: RankCount) -> Plan? {
   claim never panics
   claim (result is not none) == is_complete(old stages, value_count)
   claim if result is some(checked) {
@@ -146,6 +153,33 @@ pub fn Plan.for_counts(counts: [Int], fingerprint_bits: StageWidth) -> Plan {
   Plan { stages, value_count: counts.size }
 }
 
+// Gives every key a code of the same width, as a plain table does.
+pub fn Plan.for_codes(key_count: KeyCount, width: StageWidth) -> Plan {
+  proved require width <= 31
+  claim never panics
+  claim result.value_count == 1 << width and result.fingerprint_bits() == 0
+
+  stages: List<Stage> = if width == 0 { [] } else { [stage_for(:digit, 0, width, key_count)] }
+  Plan { stages, value_count: 1 << width }
+}
+
+// Puts a default before this plan's values, which have `other_count` keys between them.
+pub fn Plan.sifted(
+  self,
+  default_count: KeyCount,
+  other_count: KeyCount,
+  fingerprint_bits: StageWidth,
+) -> Plan {
+  proved require default_count + other_count <= max_keys
+  proved require @value_count <= max_keys and @fingerprint_bits() == 0
+  claim never panics
+  claim result.value_count == @value_count + 1
+
+  sieve = smallest_split(0, default_count, other_count, min_bits: fingerprint_bits)
+  later = @stages.map(stage => Stage { ..stage, first: stage.first + 1 })
+  Plan { stages: sieve + later, value_count: @value_count + 1 }
+}
+
 // Whether a value has at least two thirds of the keys that an open code would have on average.
 // In trials, that came within a few percent of Huffman's code, and it needs no tree.
 fn deserves_code(count: KeyCount, open: KeyCount, keys_left: KeyCount) -> Bool {
@@ -169,11 +203,17 @@ fn end_of_run(counts: [Int], start: Size, keys_from_start: KeyCount) -> Size {
   counts.size
 }
 
-// The stages that tell one value's keys from all the rarer ones in the least room.
-fn smallest_split(rank: KeyCount, common: KeyCount, rare: KeyCount) -> List<Stage> {
+// The stages that tell one value's keys from all the rarer ones in the least room, and whose widths
+// add up to at least `min_bits`.
+fn smallest_split(
+  rank: KeyCount,
+  common: KeyCount,
+  rare: KeyCount,
+  min_bits: StageWidth = 0,
+) -> List<Stage> {
   proved require common + rare <= max_keys
   claim never panics
-  claim is_split(result, rank)
+  claim is_split(result, rank) and result.sum(stage => stage.width) >= min_bits
 
   var best: List<Stage> = [stage_for(:digit, rank, 1, common + rare)]
   for width in 1..=32 {
@@ -185,7 +225,7 @@ fn smallest_split(rank: KeyCount, common: KeyCount, rare: KeyCount) -> List<Stag
       stage_for(:filter, rank, width, rare),
       stage_for(:digit, rank, 1, matched + rare),
     ]
-    if byte_size(filtered) < byte_size(best) { best = filtered }
+    if width < min_bits or byte_size(filtered) < byte_size(best) { best = filtered }
   }
 
   best

@@ -65,3 +65,23 @@ test "the ranks' chances add up to that of passing the fingerprint" (
   for rank in 0..draws.size { total += planned.chance_of(rank) }
   expect (total / 2.0.powi(-bits) - 1.0).abs() < 0.000_000_001
 }
+
+test "a sieve takes the place of fingerprints, and is wider if that saves room" {
+  others = Plan.for_codes(1_000_000, 2)
+  (bits, filter_width) = each((32, 31), (8, 7), (2, 3), (0, 3))
+  expect others.sifted(9_000_000, 1_000_000, bits).shape()
+    == [(:filter, 0, filter_width), (:digit, 0, 1), (:digit, 1, 2)]
+  expect others.sifted(10, 1_000_000, 1).shape() == [(:digit, 0, 1), (:digit, 1, 2)]
+}
+
+test "a sifted plan has one more rank, which nearly all strangers get" (
+  draws: Draws,
+  default_scale: Scale,
+  bits: StageWidth,
+) {
+  counts = counts_of(draws)
+  others = each(Plan.for_counts(counts, 0), Plan.for_codes(counts.sum(), each(0, 31)))
+  planned = others.sifted(1 << default_scale, counts.sum(), bits)
+  expect Plan.of(planned.stages, others.value_count + 1) == planned
+  expect planned.chance_of(0) >= 1.0 - 2.0.powi(-bits)
+}
