@@ -10,7 +10,8 @@
 // So each bit that a cell has beyond what the codes need halves the chance that it's in the list.
 //
 // That's a plain table. A weighted one lists its values with the commonest first, and spells out a
-// key's position in that list over several such rows of cells, as plan.stet describes.
+// key's position in that list over several such rows of cells, as plan.stet describes. Either
+// kind may start with rows that sift out the keys that have its default.
 
 pub module
 
@@ -21,7 +22,7 @@ import ./cells { Cells, Width, packed_size }
 import ./keys { Hashed, fingerprint }
 import ./layout { Layout, max_keys }
 import ./peeling { Equation }
-import ./plan { Plan, Stage }
+import ./plan { Plan, RankCount, Stage }
 
 pub type KeyCount = layout.KeyCount
 
@@ -49,25 +50,36 @@ pub type Table {
   // `from_bytes` asks for these, so no table can be saved that it would refuse.
   claim @values.size <= @key_count and @body.suits(@values.size)
   claim if @default is some(given) { given.key_count <= @key_count }
+  claim if @body is :staged(:plain, _) { @default is not none }
 
 // The value for keys that would get none, and how many of the table's own keys have it.
 data Default { value: Int, key_count: KeyCount }
 
-type Body = plain(Row) | weighted(Cascade)
+// A plain table only has stages if it sifts out its default's keys.
+type Body = row(Row) | staged(Kind, Cascade)
 
 type Row { layout: Layout, cells: Cells } where cells.count == layout.cell_count()
 
 spec fn Body.suits(self, value_count: KeyCount) -> Bool {
   match self {
-    :plain(row) => code_width(value_count) <= row.cells.width
-    :weighted(staged) => staged.plan.value_count == value_count
+    :row(row) => code_width(value_count) <= row.cells.width
+    :staged(kind, staged) => staged.plan.value_count == rank_count(kind, value_count)
+  }
+}
+
+// A plain table's stages lead to its default, or to any code of the width that the others need.
+fn rank_count(kind: Kind, value_count: KeyCount) -> RankCount {
+  if kind == :plain and value_count > 1 {
+    1 + (1 << code_width(value_count - 1))
+  } else {
+    value_count
   }
 }
 
 pub fn Table.kind(self) -> Kind {
   match @body {
-    :plain(_) => :plain
-    :weighted(_) => :weighted
+    :row(_) => :plain
+    :staged(kind, _) => kind
   }
 }
 
@@ -94,7 +106,8 @@ BuildError is Shown {
 //
 // If a weighted table would be no smaller than the plain one, it builds the plain one.
 //
-// A table with a `default` returns that wherever it would return none. No entry needs to have it.
+// A table with a `default` returns that wherever it would return none. No entry needs to have it,
+// and those that do take little room.
 pub fn build(
   entries: [Entry],
   seeds: [u64],
@@ -121,7 +134,9 @@ pub fn build(
     result.key_count == keys.count_keys(entries) and has_no_repeats(result.values)
   }
 
-  claim if succeeds and kind == :plain { result.is_plain_with(fingerprint_bits) }
+  claim if succeeds and kind == :plain and default is none {
+    result.is_plain_with(fingerprint_bits)
+  }
 
   // The size depends only on the number of keys for each value. proved.stet shows that it's the one
   // that `saved_size` tells.
@@ -202,15 +217,19 @@ fn table_for(
   claim terminates
   claim fails == keys.has_conflict(entries)
   claim if fails Conflict { first, second } { keys.is_earliest_conflict(entries, first, second) }
-  claim if succeeds and kind == :plain { (result is none) == has_knot(entries, seed) }
+  claim if succeeds and kind == :plain and default is none {
+    (result is none) == has_knot(entries, seed)
+  }
+
   claim if succeeds and result is some(built) {
     built.seed == seed
+      and built.default_value() == default
       and built.key_count == keys.count_keys(entries)
       and are_values_of(built.values, entries)
       and every entry in entries { built.value_for(keys.hash(entry.key, seed)) == entry.value }
   }
 
-  claim if succeeds and result is some(built) and kind == :plain {
+  claim if succeeds and result is some(built) and kind == :plain and default is none {
     built.is_plain_with(fingerprint_bits)
   }
 
@@ -231,9 +250,10 @@ fn table_for(
     key_count: hashed.count(item => values[codes[item.position]] == value),
   })
 
-  built = try match kind {
-    :plain => plain_table(hashed, codes, values, seed, fingerprint_bits, counted)
-    :weighted => smaller_table(hashed, codes, values, seed, fingerprint_bits, counted)
+  built = try if kind == :plain and default is none {
+    plain_table(hashed, codes, values, seed, fingerprint_bits, none)
+  } else {
+    smaller_table(hashed, codes, values, seed, fingerprint_bits, kind, counted)
   }
 
   proof {
@@ -265,6 +285,7 @@ fn plain_table(
         rank_counts(count_by_code(hashed, codes, values.size)),
         fingerprint_bits,
         :plain,
+        default?.key_count,
       )
   }
 
@@ -275,7 +296,7 @@ fn plain_table(
     seed,
     key_count: equations.size,
     values,
-    body: :plain(Row { layout, cells }),
+    body: :row(Row { layout, cells }),
     default,
   }
 
@@ -293,13 +314,13 @@ fn plain_table(
 // fingerprint bits.
 spec fn Table.is_plain_with(self, fingerprint_bits: FingerprintBits) -> Bool {
   opaque
-  @body is :plain(row)
+  @body is :row(row)
     and row.layout == Layout.for_keys(@key_count)
     and row.cells.width == code_width(@values.size) + fingerprint_bits
 }
 
-// For a weighted table, this only says that whether a seed stalls doesn't depend on the other
-// seeds.
+// For a weighted table or one with a default, this only says that whether a seed stalls doesn't
+// depend on the other seeds.
 spec fn stalls(
   entries: [Entry],
   seed: u64,
@@ -307,7 +328,7 @@ spec fn stalls(
   kind: Kind,
   default: Int?,
 ) -> Bool {
-  if kind == :plain { return has_knot(entries, seed) }
+  if kind == :plain and default is none { return has_knot(entries, seed) }
   if entries.size > max_keys { return false }
   (values, codes) = assign_codes(entries)
   table_for(entries, values, codes, seed, fingerprint_bits, kind, default) returns none
@@ -345,10 +366,12 @@ pub inline fn Table.get(self, key: [u8]) -> Int? {
   claim result == (@value_for(keys.hash(key, @seed)) else @default_value())
 
   hash = keys.hash(key, @seed)
-  match @body {
-    :plain(row) => @values.get(row.code_of(hash)) else @default_value()
-    :weighted(staged) => staged.rank_of(hash).map(rank => @values[rank]) else @default_value()
+  code = match @body {
+    :row(row) => row.code_of(hash)
+    :staged(_, staged) => staged.rank_of(hash) else return @default_value()
   }
+
+  @values.get(code) else @default_value()
 }
 
 inline fn Row.code_of(self, hash: u64) -> Int {
@@ -358,12 +381,12 @@ inline fn Row.code_of(self, hash: u64) -> Int {
 
 spec fn Table.value_for(self, hash: u64) -> Int? {
   match @body {
-    :plain(Row { layout, cells }) => {
+    :row(Row { layout, cells }) => {
       [a, b, c] = layout.cells_of(hash)
       code = cells.cell(a) ^ cells.cell(b) ^ cells.cell(c) ^ cells.truncate(fingerprint(hash))
       if code < @values.size { @values[code] } else { none }
     }
-    :weighted(staged) => @values.get(try staged.rank_from(0, 0, hash))
+    :staged(_, staged) => @values.get(try staged.rank_from(0, 0, hash))
   }
 }
 
@@ -374,10 +397,9 @@ pub fn Table.false_accept_chance(self) -> F64 {
   // A stranger either has the same 64-bit hash as a known key, or gets a random code.
   same_hash = F64(@key_count - (@default?.key_count else 0)) / 2.0.powi(64)
   code_is_listed = match @body {
-    :plain(row) =>
-      F64(@values.count(value => @default_value() != value)) / 2.0.powi(row.cells.width)
-    :weighted(staged) if @default is none => 2.0.powi(-staged.plan.fingerprint_bits())
-    :weighted(staged) => @chance_of_other_values(staged.plan)
+    :row(row) => F64(@values.count(value => @default_value() != value)) / 2.0.powi(row.cells.width)
+    :staged(_, staged) if @default is none => 2.0.powi(-staged.plan.fingerprint_bits())
+    :staged(_, staged) => @chance_of_other_values(staged.plan)
   }
 
   code_is_listed + (1.0 - code_is_listed) * same_hash

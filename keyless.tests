@@ -203,7 +203,8 @@ fn default_sample(kind: Kind, default: Int) -> List<u8> {
 }
 
 fn samples() -> List<List<u8>> {
-  [saved_sample(), weighted_sample(), default_sample(:plain, -7), default_sample(:weighted, -7)]
+  [saved_sample(), weighted_sample()]
+    + Kind.all.flat_map(kind => [-7, 0].map(default => default_sample(kind, default)))
 }
 
 test "any flipped bit is refused" {
@@ -490,7 +491,7 @@ test "strangers are accepted by a weighted table as often as it says, and get on
 
 // Whether a key gets past the first stage of a table, if that's a filter.
 fn is_matched(built: Table, key: [u8]) -> Bool {
-  :weighted(staged) = built.body else panic("the table is weighted")
+  :staged(_, staged) = built.body else panic("the table is weighted")
   filter = staged.plan.stages[0]
   rows = copy staged.rows()[..filter.row_size()]
   plan_alone = Plan.of([Stage { ..filter, role: :fingerprint }], 1) else panic("it has one value")
@@ -611,7 +612,7 @@ test "the estimate doesn't count a stranger that has the hash of a key with the 
   names = numbered("name", 1 << 15)
   entries = entries_with(names, [1 << 14, 1 << 14])
   built = build(entries, some_seeds, 32, each(Kind.all), default: 0).or_loaded()
-  beyond_fingerprint = built.false_accept_chance() - 2.0.powi(-33)
+  beyond_fingerprint = built.false_accept_chance() - 2.0.powi(-32)
   expect (beyond_fingerprint / 2.0.powi(-50) - 1.0).abs() < 0.00001
 }
 
@@ -655,4 +656,67 @@ test "with a default, each key returns its value, and the size is the one that's
   saved = built.to_bytes()
   expect saved.size == saved_size(counts, bits, kind, default_count)
   expect Table.from_bytes(saved) == built
+}
+
+test "if every key has the default, the table takes next to no room" {
+  names = numbered("name", 1000)
+  entries = names.map(name => Entry { key: name, value: 5 })
+  built = build(entries, some_seeds, 8, each(Kind.all), default: 5).or_loaded()
+  expect (names + numbered("stranger", 1000)).all(name => built.get(name) == 5)
+  expect built.key_count == 1000 and built.to_bytes().size <= 100
+  expect built.false_accept_chance() == 0.0
+}
+
+test "keys that have the default pay for no fingerprints, and are still counted" {
+  names = numbered("name", 100_000)
+  entries = entries_with(names, [99_000, 1000])
+  kind = each(Kind.all)
+  built = build(entries, some_seeds, 32, kind, default: 0).or_loaded()
+  size = built.to_bytes().size
+  expect size <= 6000 and size == saved_size([1000], 32, kind, default_count: 99_000)
+  expect built.key_count == 100_000 and built.bits_per_key() == F64(size * 8) / 100_000.0
+  expect entries.all(entry => built.get(entry.key) == entry.value)
+}
+
+test "a key that has the default returns it, even if the fingerprints would let it in" {
+  names = numbered("name", 10_000)
+  entries = entries_with(names, [9000, 600, 200, 200])
+  (bits, kind) = (each(0, 1, 8), each(Kind.all))
+  dropped = build(entries[9000..], some_seeds, bits, kind, default: 0)
+  expect entries.any(entry => dropped.get(entry.key) != entry.value)
+
+  built = build(entries, some_seeds, bits, kind, default: 0).or_loaded()
+  expect entries.all(entry => built.get(entry.key) == entry.value)
+}
+
+test "a table is about the size of its other entries, whether its default is common or rare" {
+  others: List<Int> = each(five_categories[1..], [1_000_000], zipf_counts(200_000))
+  (bits, kind) = (each(8, 32), each(Kind.all))
+  size = saved_size(others, bits, kind, default_count: each(0, 1, 100_000, 9_000_000))
+  expect size <= saved_size(others, bits, kind) * 101 / 100
+}
+
+test "a default adds at most 12 bytes, and weighting adds nothing to that" (
+  scales: Scales,
+  default_scale: Scale,
+  bits: FingerprintBits,
+) {
+  factor = each(1, 3, 100_000)
+  counts = counts_of(scales).map(count => count * factor)
+  default_count = (1 << default_scale) / 2 * factor
+  kind = each(Kind.all)
+  size = saved_size(counts, bits, kind, default_count)
+  expect size <= saved_size(counts + [default_count], bits, kind) + 12
+  expect size <= saved_size(counts, bits, :plain, default_count)
+}
+
+test "a table that sifts out its default is only weighted if that's asked for and saves room" {
+  names = numbered("name", 10_000)
+  uneven = entries_with(names, [8000, 1990, 10])
+  for kind in Kind.all {
+    expect build(uneven, some_seeds, 8, kind, default: 0).or_loaded().kind() == kind
+  }
+
+  even = entries_with(names, [8000, 1000, 1000])
+  expect build(even, some_seeds, 8, :weighted, default: 0) == build(even, some_seeds, 8, default: 0)
 }

@@ -41,6 +41,10 @@
 //   8 bytes   its value
 //   4 bytes   the number of keys that have it
 //
+// Version 4 also holds a plain table that sifts out its default's keys, and then has a 1 in the
+// byte after the version. Such a table may have more ranks than values, and the rest give the
+// default.
+//
 // The version also stands for how a key is hashed, pointed at its cells and given a fingerprint.
 // version_1.tests and version_2.tests spell those out.
 
@@ -49,10 +53,10 @@ part of keyless
 import crc
 
 const magic = "KEYL"
-const plain_version: u8 = 1
-const weighted_version: u8 = 2
+const row_version: u8 = 1
+const staged_version: u8 = 2
 const added_for_default: u8 = 2
-const last_version = weighted_version + added_for_default
+const last_version = staged_version + added_for_default
 const header_size = 30
 const value_size = 8
 const checksum_size = 4
@@ -63,7 +67,7 @@ LoadError is Shown {
   fn text(self) -> Text {
     match self {
       :not_a_table => "these bytes aren't a saved table"
-      :unknown_version(version) => "the table is in version {version} of the format, and only versions {plain_version} to {last_version} can be read"
+      :unknown_version(version) => "the table is in version {version} of the format, and only versions {row_version} to {last_version} can be read"
       :damaged => "the saved table is damaged or incomplete"
     }
   }
@@ -77,8 +81,8 @@ pub fn Table.byte_size(self) -> Int {
 
 fn Body.byte_size(self) -> Size {
   match self {
-    :plain(row) => packed_size(row.cells.count, row.cells.width)
-    :weighted(staged) => Int(plan.byte_size(staged.plan.stages))
+    :row(row) => packed_size(row.cells.count, row.cells.width)
+    :staged(_, staged) => Int(plan.byte_size(staged.plan.stages))
   }
 }
 
@@ -91,12 +95,16 @@ fn default_size(has_default: Bool) -> Size {
   if has_default { value_size + 4 } else { 0 }
 }
 
+fn kind_byte(kind: Kind) -> u8 {
+  if kind == :plain { 1 } else { 0 }
+}
+
 fn Table.version(self) -> u8 {
   if @default is none { @body.version() } else { @body.version() + added_for_default }
 }
 
 fn Body.version(self) -> u8 {
-  if self is :plain(_) { plain_version } else { weighted_version }
+  if self is :row(_) { row_version } else { staged_version }
 }
 
 // The size of the whole saved table, with its header and its list of values, divided among its
@@ -111,19 +119,19 @@ pub fn Table.to_bytes(self) -> List<u8> {
   bytes.reserve(@byte_size())
   bytes.extend(magic)
   match @body {
-    :plain(row) => bytes.extend([@version(), u8(row.cells.width)])
-    :weighted(_) => bytes.extend([@version(), 0])
+    :row(row) => bytes.extend([@version(), u8(row.cells.width)])
+    :staged(kind, _) => bytes.extend([@version(), kind_byte(kind)])
   }
 
   bytes.put_le64(@seed)
   bytes.put_le32(u32(@key_count))
   bytes.put_le32(u32(@values.size))
   match @body {
-    :plain(row) => {
+    :row(row) => {
       bytes.put_le32(row.layout.segment_size)
       bytes.put_le32(row.layout.window_count)
     }
-    :weighted(staged) => bytes.put_le64(u64(staged.plan.stages.size))
+    :staged(_, staged) => bytes.put_le64(u64(staged.plan.stages.size))
   }
 
   spec header = bytes
@@ -149,8 +157,8 @@ fn put_body(edit bytes: List<u8>, body: Body) {
 
   spec before = bytes
   match body {
-    :plain(row) => bytes.extend(row.cells.packed())
-    :weighted(staged) => {
+    :row(row) => bytes.extend(row.cells.packed())
+    :staged(_, staged) => {
       for at, stage in staged.plan.stages {
         invariant bytes.size == before.size + at * plan.description_size
           and before.is_prefix_of(bytes)
@@ -198,7 +206,7 @@ pub fn Table.from_bytes(take bytes: List<u8>) -> Table fails LoadError {
 
   if not bytes.starts_with(magic) { fail :not_a_table }
   version = bytes.get(4) else fail :damaged
-  if not (plain_version <= version <= last_version) { fail :unknown_version(version) }
+  if not (row_version <= version <= last_version) { fail :unknown_version(version) }
 
   end = bytes.size - checksum_size
   if end < header_size or bytes.load_le32(end) != crc.crc32(0, bytes[..end]) { fail :damaged }
@@ -207,7 +215,7 @@ pub fn Table.from_bytes(take bytes: List<u8>) -> Table fails LoadError {
   key_count = KeyCount.of(bytes.load_le32(14)) else fail :damaged
   value_count = Int(bytes.load_le32(18))
   body_start = header_size + value_count * value_size
-  has_default = version > weighted_version
+  has_default = version > staged_version
   body_end = end - default_size(has_default)
   if value_count > key_count or body_start > body_end { fail :damaged }
 
@@ -221,25 +229,26 @@ pub fn Table.from_bytes(take bytes: List<u8>) -> Table fails LoadError {
 
   values = bytes[header_size..body_start].load_le64s(value => Int.wrap(value))
   bytes.truncate(body_end)
-  body = if body_version == plain_version {
-    load_plain(bytes, body_start, value_count)
+  body = if body_version == row_version {
+    load_row(bytes, body_start, value_count)
   } else {
-    load_weighted(bytes, body_start, value_count)
+    load_staged(bytes, body_start, value_count)
   }
 
+  if body is some(:staged(:plain, _)) and not has_default { fail :damaged }
   Table { seed, key_count, values, default, body: body else fail :damaged }
 }
 
-// Like `load_weighted`, this takes a saved table up to the end of its body.
-fn load_plain(take bytes: List<u8>, body_start: Size, value_count: KeyCount) -> Body? {
+// Like `load_staged`, this takes a saved table up to the end of its body.
+fn load_row(take bytes: List<u8>, body_start: Size, value_count: KeyCount) -> Body? {
   proved require header_size <= body_start <= bytes.size
   claim never panics
   claim if result is some(body) {
-    body.is_saved_in(old bytes, plain_version, body_start, value_count)
+    body.is_saved_in(old bytes, row_version, body_start, value_count)
   }
 
   claim every saved: Body {
-    if saved.is_saved_in(old bytes, plain_version, body_start, value_count) { result == saved }
+    if saved.is_saved_in(old bytes, row_version, body_start, value_count) { result == saved }
   }
 
   width = try Width.of(bytes[5])
@@ -248,29 +257,31 @@ fn load_plain(take bytes: List<u8>, body_start: Size, value_count: KeyCount) -> 
   if body_start + packed_size(layout.cell_count(), width) != bytes.size { return none }
 
   bytes.remove_range(0, body_start)
-  :plain(Row { layout, cells: Cells.from_packed(layout.cell_count(), width, bytes) })
+  :row(Row { layout, cells: Cells.from_packed(layout.cell_count(), width, bytes) })
 }
 
-fn load_weighted(take bytes: List<u8>, body_start: Size, value_count: KeyCount) -> Body? {
+fn load_staged(take bytes: List<u8>, body_start: Size, value_count: KeyCount) -> Body? {
   proved require header_size <= body_start <= bytes.size
   claim never panics
   claim if result is some(body) {
-    body.is_saved_in(old bytes, weighted_version, body_start, value_count)
+    body.is_saved_in(old bytes, staged_version, body_start, value_count)
   }
 
   claim every saved: Body {
-    if saved.is_saved_in(old bytes, weighted_version, body_start, value_count) { result == saved }
+    if saved.is_saved_in(old bytes, staged_version, body_start, value_count) { result == saved }
   }
 
   stage_count = try Size.of(bytes.load_le64(22))
   rows_start = body_start + stage_count * plan.description_size
-  if bytes[5] != 0 or rows_start > bytes.size { return none }
+  kind: Kind = if bytes[5] == kind_byte(:plain) { :plain } else { :weighted }
+  if bytes[5] != kind_byte(kind) or rows_start > bytes.size { return none }
 
-  planned = try Plan.of(try load_stages(bytes[body_start..], stage_count), value_count)
+  stages = try load_stages(bytes[body_start..], stage_count)
+  planned = try Plan.of(stages, rank_count(kind, value_count))
   if plan.rows_size(planned.stages) != bytes.size - rows_start { return none }
 
   bytes.remove_range(0, rows_start)
-  :weighted(Cascade.from_rows(planned, bytes))
+  :staged(kind, Cascade.from_rows(planned, bytes))
 }
 
 fn load_stages(bytes: [u8], stage_count: Size) -> List<Stage>? {
@@ -335,12 +346,12 @@ spec fn Table.is_header(self, bytes: [u8]) -> Bool {
 
 spec fn Body.is_in_header(self, bytes: [u8], version: u8) -> Bool {
   bytes.size >= header_size and match self {
-    :plain(row) => version == plain_version
+    :row(row) => version == row_version
       and bytes[5] == row.cells.width
       and bytes.load_le32(22) == row.layout.segment_size
       and bytes.load_le32(26) == row.layout.window_count
-    :weighted(staged) => version == weighted_version
-      and bytes[5] == 0
+    :staged(kind, staged) => version == staged_version
+      and bytes[5] == kind_byte(kind)
       and bytes.load_le64(22) == staged.plan.stages.size
   }
 }
@@ -361,8 +372,8 @@ spec fn Body.is_saved_in(
 
 spec fn Body.is_saved_as(self, bytes: [u8]) -> Bool {
   match self {
-    :plain(row) => bytes == row.cells.packed()
-    :weighted(staged) => has_stages(bytes, staged.plan.stages)
+    :row(row) => bytes == row.cells.packed()
+    :staged(_, staged) => has_stages(bytes, staged.plan.stages)
       and bytes[staged.plan.stages.size * plan.description_size..] == staged.rows()
   }
 }

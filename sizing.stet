@@ -32,7 +32,7 @@ pub fn saved_size(
   claim (fails :negative_count) == has_negative
   claim (fails :too_many_keys) == (not has_negative and given.sum() > 1 << 31)
   claim if succeeds {
-    result == size_for(rank_counts(given), fingerprint_bits, kind)
+    result == size_for(rank_counts(given), fingerprint_bits, kind, default_count)
   }
 
   all_counts = counts + [default_count else 0]
@@ -47,12 +47,9 @@ pub fn saved_size(
   }
 
   by_rank = rank_counts(all_counts)
-  has_default = default_count is not none
-  if kind == :weighted and weighted_plan(by_rank, fingerprint_bits) is some(planned) {
-    return size_with(by_rank.size, Int(plan.byte_size(planned.stages)), has_default)
-  }
-
-  size_with(by_rank.size, plain_cells_size(key_count, by_rank.size, fingerprint_bits), has_default)
+  staging = staging_for(by_rank, fingerprint_bits, kind, default_count else 0)
+  row_size = plain_cells_size(key_count, by_rank.size, fingerprint_bits)
+  size_with(by_rank.size, Int(body_size_for(staging, row_size)), default_count is not none)
 }
 
 // Leaves out the zeros, and puts the largest first.
@@ -67,22 +64,76 @@ fn rank_counts(counts: [Int]) -> List<Int> {
   counts.filter(count => count > 0).sorted().reversed()
 }
 
-// Returns none if weighting would save nothing.
-fn weighted_plan(by_rank: [Int], fingerprint_bits: FingerprintBits) -> Plan? {
+// A way to build a table in stages. If it's sifted, the default has rank 0, whatever its count.
+data Staging { kind: Kind, is_sifted: Bool, plan: Plan }
+
+// Returns the smallest of the ways that a kind allows, or none if that's a single row of cells.
+fn staging_for(
+  by_rank: [Int],
+  fingerprint_bits: FingerprintBits,
+  kind: Kind,
+  default_count: Int,
+) -> Staging? {
   proved require are_possible(by_rank)
   claim never panics
   claim terminates
-  claim if result is some(planned) {
-    planned.value_count == by_rank.size
-      and planned.fingerprint_bits() == fingerprint_bits
-      and plan.byte_size(planned.stages)
+  claim if result is some(staging) {
+    staging.plan.value_count == rank_count(staging.kind, by_rank.size)
+      and (staging.kind == :weighted or default_count > 0)
+      and plan.byte_size(staging.plan.stages)
         < plain_cells_size(by_rank.sum(), by_rank.size, fingerprint_bits)
   }
 
-  if by_rank.is_empty() { return none }
-  planned = Plan.for_counts(by_rank, fingerprint_bits)
-  plain_size = plain_cells_size(by_rank.sum(), by_rank.size, fingerprint_bits)
-  if plan.byte_size(planned.stages) < plain_size { planned } else { none }
+  row_size = plain_cells_size(by_rank.sum(), by_rank.size, fingerprint_bits)
+  plain = smaller(none, sifted(by_rank, fingerprint_bits, :plain, default_count), row_size)
+  if kind == :plain or by_rank.is_empty() { return plain }
+
+  unsifted = Staging { kind, is_sifted: false, plan: Plan.for_counts(by_rank, fingerprint_bits) }
+  best = smaller(plain, unsifted, row_size)
+  smaller(best, sifted(by_rank, fingerprint_bits, kind, default_count), row_size)
+}
+
+// Returns none if no key has the default.
+fn sifted(
+  by_rank: [Int],
+  fingerprint_bits: FingerprintBits,
+  kind: Kind,
+  default_count: Int,
+) -> Staging? {
+  proved require are_possible(by_rank)
+  claim never panics
+  claim terminates
+  claim if result is some(staging) {
+    staging.plan.value_count == rank_count(staging.kind, by_rank.size) and default_count > 0
+  }
+
+  at = try by_rank.find(default_count)
+  others = by_rank[..at] + by_rank[at + 1..]
+
+  // If every key has the default, there's nothing to tell apart.
+  if others.is_empty() {
+    return Staging { kind, is_sifted: true, plan: Plan.for_codes(0, 0) }
+  }
+
+  alone = match kind {
+    :plain => Plan.for_codes(others.sum(), code_width(others.size))
+    :weighted => Plan.for_counts(others, 0)
+  }
+
+  Staging {
+    kind,
+    is_sifted: true,
+    plan: alone.sifted(default_count, others.sum(), fingerprint_bits),
+  }
+}
+
+// A tie goes to `best`, which is the simpler of the two.
+fn smaller(take best: Staging?, take other: Staging?, row_size: Size) -> Staging? {
+  if body_size_for(other, row_size) < body_size_for(best, row_size) { other } else { best }
+}
+
+fn body_size_for(staging: Staging?, row_size: Size) -> i128 {
+  if staging is some(chosen) { plan.byte_size(chosen.plan.stages) } else { row_size }
 }
 
 fn plain_cells_size(

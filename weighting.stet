@@ -1,14 +1,15 @@
-// Builds a weighted table from the distinct keys.
+// Builds a table in stages from the distinct keys, to weight its values or sift out its default.
 
 part of keyless
 
-// Builds the plain table if weighting would save nothing. Returns none if the seed stalls.
+// Builds a single row if stages would save nothing. Returns none if the seed stalls.
 fn smaller_table(
   hashed: [Hashed],
   codes: [u32],
   values: [Int],
   seed: u64,
   fingerprint_bits: FingerprintBits,
+  kind: Kind,
   default: Default?,
 ) -> Table? {
   proved require are_coded(hashed, codes, values.size)
@@ -20,24 +21,32 @@ fn smaller_table(
       and built.byte_size() == size_for(
         rank_counts(count_by_code(hashed, codes, values.size)),
         fingerprint_bits,
-        :weighted,
+        kind,
+        default?.key_count,
       )
   }
 
   counts = count_by_code(hashed, codes, values.size)
   prove rank_counts(counts).size == values.size
-  planned = weighted_plan(rank_counts(counts), fingerprint_bits)
+  staging = staging_for(rank_counts(counts), fingerprint_bits, kind, default?.key_count else 0)
     else return plain_table(hashed, codes, values, seed, fingerprint_bits, default)
 
-  (by_rank, rank_of) = rank_values(values, counts)
+  first = if staging.is_sifted { default?.value } else { none }
+  (by_rank, rank_of) = rank_values(values, counts, first)
   ranked = hashed.map(item => Ranked { hash: item.hash, rank: rank_of[codes[item.position]] })
-  staged = try cascade.solve(ranked, planned)
-  Table { seed, key_count: hashed.size, values: by_rank, body: :weighted(staged), default }
+  staged = try cascade.solve(ranked, staging.plan)
+  Table {
+    seed,
+    key_count: hashed.size,
+    values: by_rank,
+    body: :staged(staging.kind, staged),
+    default,
+  }
 }
 
-// Returns the values with the commonest first, and each code's rank. Values with the same count
-// stay in the order that they first appeared.
-fn rank_values(values: [Int], counts: [Int]) -> (List<Int>, List<u32>) {
+// Returns the values with `first` and then the commonest ahead, and each code's rank. Values with
+// the same count stay in the order that they first appeared.
+fn rank_values(values: [Int], counts: [Int], first: Int?) -> (List<Int>, List<u32>) {
   proved require counts.size == values.size <= max_keys and every count in counts { count > 0 }
   claim never panics
   claim is_permutation(result.0, values) and result.0.size == values.size == result.1.size
@@ -45,7 +54,11 @@ fn rank_values(values: [Int], counts: [Int]) -> (List<Int>, List<u32>) {
 
   var codes_by_rank = List.filled_by(values.size, code => code)
   spec unsorted = codes_by_rank
-  codes_by_rank.sort_by_int(code => -counts[code])
+  codes_by_rank.sort_by_int(code => if first == values[code] {
+    Int.min_value()
+  } else {
+    -counts[code]
+  })
 
   var rank_of = List.filled(values.size, u32(0))
   for rank, code in codes_by_rank {

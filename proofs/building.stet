@@ -43,12 +43,12 @@ proof fn fingerprint_cancels(code: u64, print: u64, width: Width) {
 }
 
 proof fn code_is_read(built: Table, equation: Equation, code: u32) {
-  require built.body is :plain(row) and peeling.is_solved(equation, row.cells, row.layout)
+  require built.body is :row(row) and peeling.is_solved(equation, row.cells, row.layout)
   require equation.word == u64(code) ^ fingerprint(equation.hash)
   require code < built.values.size
   claim built.value_for(equation.hash) == built.values[code]
 
-  if built.body is :plain(row) {
+  if built.body is :row(row) {
     fingerprint_cancels(code, fingerprint(equation.hash), row.cells.width)
   }
 }

@@ -12,7 +12,7 @@ internal proof fn start_gives_size(short: Table, start: [u8], long: Table, whole
     return
   }
 
-  if short.body is :weighted(a) and long.body is :weighted(b) {
+  if short.body is :staged(_, a) and long.body is :staged(_, b) {
     body_start = header_size + short.values.size * value_size
     same_stages(
       a.plan.stages,

@@ -7,13 +7,21 @@ spec fn are_possible(by_rank: [Int]) -> Bool {
   (every count in by_rank { count > 0 }) and by_rank.size <= by_rank.sum() <= max_keys
 }
 
-spec fn size_for(by_rank: [Int], fingerprint_bits: FingerprintBits, kind: Kind) -> Int {
+spec fn size_for(
+  by_rank: [Int],
+  fingerprint_bits: FingerprintBits,
+  kind: Kind,
+  default_count: Int?,
+) -> Int {
   opaque
 
   if not are_possible(by_rank) { return 0 }
-  framing = header_size + by_rank.size * value_size + checksum_size
-  if kind == :weighted and weighted_plan(by_rank, fingerprint_bits) is some(planned) {
-    return framing + plan.byte_size(planned.stages)
+  framing = header_size
+    + by_rank.size * value_size
+    + default_size(default_count is not none)
+    + checksum_size
+  if staging_for(by_rank, fingerprint_bits, kind, default_count else 0) is some(staging) {
+    return framing + plan.byte_size(staging.plan.stages)
   }
 
   width = code_width(by_rank.size) + fingerprint_bits
@@ -38,14 +46,15 @@ spec fn Table.has_size_for(
 ) -> Bool {
   by_rank == keys.counts_by_rank(entries)
     and are_possible(by_rank)
-    and @byte_size() == size_for(by_rank, fingerprint_bits, kind)
+    and @byte_size() == size_for(by_rank, fingerprint_bits, kind, @default?.key_count)
 }
 
 proof fn has_plain_size(built: Table, tallies: [Int], fingerprint_bits: FingerprintBits) {
   require built.is_plain_with(fingerprint_bits), every tally in tallies { tally > 0 }
   require tallies.size == built.values.size, tallies.sum() == built.key_count
   require Layout.for_keys(built.key_count) returns _
-  claim built.byte_size() == size_for(rank_counts(tallies), fingerprint_bits, :plain)
+  claim built.byte_size()
+    == size_for(rank_counts(tallies), fingerprint_bits, :plain, built.default?.key_count)
 
   by_rank = rank_counts(tallies)
   prove by_rank.size == built.values.size and by_rank.sum() == built.key_count
@@ -128,7 +137,8 @@ internal proof fn size_is_told(
   require entries.size <= max_keys, counts.size <= 1 << 48, keys.are_counts_of(counts, entries)
   require built.is_sized_for(entries, fingerprint_bits, kind)
   claim (every count in counts { count >= 0 }) and counts.sum() <= max_keys
-  claim built.byte_size() == size_for(rank_counts(counts), fingerprint_bits, kind)
+  claim built.byte_size()
+    == size_for(rank_counts(counts), fingerprint_bits, kind, built.default?.key_count)
 
   same_ranking(counts, entries)
   prove rank_counts(counts) == keys.counts_by_rank(entries)
