@@ -720,3 +720,26 @@ test "a table that sifts out its default is only weighted if that's asked for an
   even = entries_with(names, [8000, 1000, 1000])
   expect build(even, some_seeds, 8, :weighted, default: 0) == build(even, some_seeds, 8, default: 0)
 }
+
+// These sift out their default, and were saved by the first release that had defaults. Don't make
+// them again from later code.
+const saved_sifted_plain: [u8] = embed "golden/version_4_plain.keyl"
+const saved_sifted_weighted: [u8] = embed "golden/version_4_weighted.keyl"
+
+test "a table that was saved in version 4 still gives its answers" {
+  (saved, kind, tallies) = each(
+    (saved_sifted_plain, Kind.plain, [18, 952, 15, 15]),
+    (saved_sifted_weighted, Kind.weighted, [0, 940, 60, 0]),
+  )
+
+  loaded = Table.from_bytes(saved)
+  expect loaded.kind() == kind and loaded.default_value() == 1 and loaded.key_count == 5000
+
+  names = numbered("name", 5000)
+  expect entries_with(names, [10, 4000, 980, 10]).all(entry => loaded.get(entry.key) == entry.value)
+
+  strangers = numbered("stranger", 1000)
+  for value, tally in tallies {
+    expect strangers.count(name => loaded.get(name) == value) == tally
+  }
+}

@@ -4,20 +4,23 @@
 
 import keyless { Entry, Kind }
 
-fn stalls(entries: [Entry], seed: u64, kind: Kind) -> Bool {
-  _ = keyless.build(entries, [seed], kind: kind) catch :every_seed_stalled { return true }
+fn stalls(entries: [Entry], seed: u64, kind: Kind, default: Int?) -> Bool {
+  _ = keyless.build(entries, [seed], kind: kind, default: default) catch :every_seed_stalled {
+    return true
+  }
+
   false
 }
 
 // `counts` has the number of keys for each value.
-fn count_stalls(counts: [Int], kind: Kind, seeds: [u64]) {
+fn count_stalls(counts: [Int], kind: Kind, seeds: [u64], default: Int? = none) {
   names = List.filled_by(counts.sum(), i => "name {i}")
   var entries = List<Entry>()
   for value, count in counts {
     for _ in 0..count { entries.push(Entry { key: names[entries.size], value }) }
   }
 
-  stalled = seeds.count(seed => stalls(entries, seed, kind))
+  stalled = seeds.count(seed => stalls(entries, seed, kind, default))
   Console.print("{names.size.with_commas()} keys, {kind}: {stalled} of {seeds.size} seeds stalled")
   if stalled * 10 >= seeds.size { panic("too many seeds stall") }
 }
@@ -32,4 +35,10 @@ fn main() {
   count_stalls(List.filled_by(200, i => 2000 / (i + 1)), :weighted, seeds)
   count_stalls(List.filled_by(7, i => Int(6).pow(i)), :weighted, seeds[..100])
   count_stalls(List.filled_by(17, i => 1 << i), :weighted, seeds[..100])
+
+  // These sift out a default, in room that's fixed before it's known how many keys get through.
+  for kind in Kind.all {
+    count_stalls([90_000, 6000, 2000, 1000, 1000], kind, seeds[..100], default: 0)
+    count_stalls([10_000, 1], kind, seeds, default: 0)
+  }
 }
