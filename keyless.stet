@@ -242,6 +242,7 @@ fn table_for(
   spec tallies = count_by_code(hashed, codes, values.size)
   proof {
     tallies_are_counts(tallies, values, entries, codes, hashed)
+    if default is some(value) { default_is_counted(value, values, entries, codes, hashed) }
     same_knots(entries, seed, hashed, equations_for(hashed, codes), Layout.for_keys(hashed.size))
   }
 
@@ -257,6 +258,7 @@ fn table_for(
   }
 
   proof {
+    prove keys.is_count_of(counted?.key_count, default, entries)
     prove built.has_size_for(rank_counts(tallies), entries, fingerprint_bits, kind)
     same_values(built.values, values, entries)
   }
@@ -274,19 +276,22 @@ fn plain_table(
 ) -> Table? {
   proved require are_coded(hashed, codes, values.size)
   proved require every count in count_by_code(hashed, codes, values.size) { count > 0 }
+  proved require if default is some(given) { given.key_count <= hashed.size }
   claim never panics
   claim terminates
   claim (result is none)
     == peeling.has_knot(equations_for(hashed, codes), Layout.for_keys(hashed.size))
   claim if result is some(built) {
     built.is_table_of(hashed, codes, values, seed)
+      and built.default == default
       and built.is_plain_with(fingerprint_bits)
-      and built.byte_size() == size_for(
-        rank_counts(count_by_code(hashed, codes, values.size)),
-        fingerprint_bits,
-        :plain,
-        default?.key_count,
-      )
+      and built.byte_size()
+        == size_for(
+          rank_counts(count_by_code(hashed, codes, values.size)),
+          fingerprint_bits,
+          :plain,
+          none,
+        ) + default_size(default is not none)
   }
 
   equations = equations_for(hashed, codes)

@@ -197,6 +197,11 @@ pub spec fn are_counts_of(counts: [Int], entries: [Entry]) -> Bool {
   is_permutation(counts.filter(count => count != 0), counts_by_value(entries))
 }
 
+// `count` is the number of distinct keys that have a default, or none if there's no default.
+pub spec fn is_count_of(count: Int?, default: Int?, entries: [Entry]) -> Bool {
+  if default is some(value) { count == count_keys_with(entries, value) } else { count is none }
+}
+
 pub spec fn has_each_key_once(hashed: [Hashed], entries: [Entry]) -> Bool {
   (every item in hashed { item.position < entries.size })
     and (every at in 0..entries.size {

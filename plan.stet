@@ -14,6 +14,8 @@
 // there too, so they serve as fingerprints, which the default's own keys don't pay for. Those keys
 // can't just be dropped, since the ones that matched by chance would get another value.
 
+part proofs/plan
+
 import ./cells { packed_size }
 import ./layout { KeyCount, Layout, max_keys }
 
@@ -87,6 +89,10 @@ pub fn Plan.fingerprint_bits(self) -> StageWidth {
   if @stages.first() is some(stage) and stage.role == :fingerprint { stage.width } else { 0 }
 }
 
+pub spec fn has_no_fingerprint(stages: [Stage]) -> Bool {
+  every stage in stages { stage.role != :fingerprint }
+}
+
 spec fn fingerprint_width(stages: [Stage]) -> Int {
   if stages.size > 0 and stages[0].role == :fingerprint { stages[0].width } else { 0 }
 }
@@ -112,6 +118,7 @@ pub fn Plan.for_counts(counts: [Int], fingerprint_bits: StageWidth) -> Plan {
   claim never panics
   claim terminates
   claim result.value_count == counts.size and result.fingerprint_bits() == fingerprint_bits
+  claim if fingerprint_bits == 0 { has_no_fingerprint(result.stages) }
 
   var stages = List<Stage>(), keys_left = counts.sum()
   if fingerprint_bits > 0 {
@@ -128,6 +135,7 @@ pub fn Plan.for_counts(counts: [Int], fingerprint_bits: StageWidth) -> Plan {
       and is_orderly(stages, counts.size)
     invariant every stage in stages { stage.first <= rank }
     invariant fingerprint_width(stages) == fingerprint_bits
+    invariant if fingerprint_bits == 0 { has_no_fingerprint(stages) }
 
     if rank == run_end { run_end = end_of_run(counts, rank, keys_left) }
 
@@ -157,7 +165,7 @@ pub fn Plan.for_counts(counts: [Int], fingerprint_bits: StageWidth) -> Plan {
 pub fn Plan.for_codes(key_count: KeyCount, width: StageWidth) -> Plan {
   proved require width <= 31
   claim never panics
-  claim result.value_count == 1 << width and result.fingerprint_bits() == 0
+  claim result.value_count == 1 << width and has_no_fingerprint(result.stages)
 
   stages: List<Stage> = if width == 0 { [] } else { [stage_for(:digit, 0, width, key_count)] }
   Plan { stages, value_count: 1 << width }
@@ -171,12 +179,13 @@ pub fn Plan.sifted(
   fingerprint_bits: StageWidth,
 ) -> Plan {
   proved require default_count + other_count <= max_keys
-  proved require @value_count <= max_keys and @fingerprint_bits() == 0
+  proved require 0 < @value_count <= max_keys and has_no_fingerprint(@stages)
   claim never panics
   claim result.value_count == @value_count + 1
 
   sieve = smallest_split(0, default_count, other_count, min_bits: fingerprint_bits)
   later = @stages.map(stage => Stage { ..stage, first: stage.first + 1 })
+  proof stays_complete(sieve + later, sieve.size, @stages, @value_count)
   Plan { stages: sieve + later, value_count: @value_count + 1 }
 }
 

@@ -10,13 +10,14 @@ pub fn is_built(
   seeds: [u64],
   bits: FingerprintBits,
   kind: Kind,
+  default: Int?,
   i: Size,
   j: Size,
 ) -> Bool {
   require i < entries.size, j < entries.size
   claim if entries[i].key == entries[j].key and entries[i].value != entries[j].value { not result }
 
-  _ = keyless.build(entries, seeds, bits, kind) catch _ { return false }
+  _ = keyless.build(entries, seeds, bits, kind, default) catch _ { return false }
   true
 }
 
@@ -64,14 +65,33 @@ pub fn on_device(
   seeds: [u64],
   bits: FingerprintBits,
   kind: Kind,
+  default: Int?,
   at: Size,
 ) -> Int? {
   require at < entries.size
   claim if succeeds { result == entries[at].value }
 
-  saved = keyless.build(entries, seeds, bits, kind).to_bytes()
+  saved = keyless.build(entries, seeds, bits, kind, default).to_bytes()
   loaded = Table.from_bytes(saved) catch _ { return none }
   loaded.get(entries[at].key)
+}
+
+// With a default, a device gets an answer for any key, which is the default or some entry's value.
+pub fn on_device_with_default(
+  entries: [Entry],
+  seeds: [u64],
+  bits: FingerprintBits,
+  kind: Kind,
+  default: Int,
+  key: [u8],
+) -> Int? {
+  claim if succeeds {
+    result is some(value) and (value == default or any entry in entries { entry.value == value })
+  }
+
+  saved = keyless.build(entries, seeds, bits, kind, default).to_bytes()
+  loaded = Table.from_bytes(saved) catch _ { return none }
+  loaded.get(key)
 }
 
 // The size that's told for the entries' counts is the size that's saved.
@@ -80,37 +100,66 @@ pub fn has_told_size(
   seeds: [u64],
   bits: FingerprintBits,
   kind: Kind,
+  default: Int?,
   counts: [Int],
+  default_count: Int?,
 ) -> Bool {
-  claim if succeeds and keys.are_counts_of(counts, entries) { result }
+  spec are_right = keys.are_counts_of(counts + [default_count else 0], entries)
+    and keys.is_count_of(default_count, default, entries)
+  claim if succeeds and are_right { result }
 
-  built = keyless.build(entries, seeds, bits, kind)
-  proof if keys.are_counts_of(counts, entries) {
-    keyless.size_is_told(built, entries, counts, bits, kind)
+  built = keyless.build(entries, seeds, bits, kind, default)
+  all_counts = counts + [default_count else 0]
+  proof if are_right {
+    keyless.size_is_told(built, entries, all_counts, bits, kind, default_count)
   }
 
-  told = keyless.saved_size(counts, bits, kind) catch _ { return false }
+  told = keyless.saved_size(counts, bits, kind, default_count) catch _ { return false }
   built.to_bytes().size == told
 }
 
 // No weighted table is told to be larger than the plain one.
-pub fn weighting_adds_nothing(counts: [Int], bits: FingerprintBits) -> Bool {
+pub fn weighting_adds_nothing(counts: [Int], bits: FingerprintBits, default_count: Int?) -> Bool {
   claim if succeeds { result }
 
-  keyless.saved_size(counts, bits, :weighted) <= keyless.saved_size(counts, bits, :plain)
+  keyless.saved_size(counts, bits, :weighted, default_count)
+    <= keyless.saved_size(counts, bits, :plain, default_count)
+}
+
+// Naming a default adds at most 12 bytes to the size that's told.
+pub fn default_adds_little(
+  counts: [Int],
+  bits: FingerprintBits,
+  kind: Kind,
+  default_count: Int,
+) -> Bool {
+  claim if succeeds { result }
+
+  all_counts = counts + [default_count]
+  prove (all_counts + [0]).filter(count => count > 0) == all_counts.filter(count => count > 0)
+  keyless.saved_size(counts, bits, kind, default_count)
+    <= keyless.saved_size(all_counts, bits, kind) + 12
 }
 
 // The counts' order makes no difference to the size that's told, and nor do zeros.
-pub fn is_told_alike(a: [Int], b: [Int], bits: FingerprintBits, kind: Kind) -> Bool {
+pub fn is_told_alike(
+  a: [Int],
+  b: [Int],
+  bits: FingerprintBits,
+  kind: Kind,
+  default_count: Int?,
+) -> Bool {
   claim if succeeds and is_permutation(a.filter(count => count > 0), b.filter(count => count > 0)) {
     result
   }
 
+  (all_a, all_b) = (a + [default_count else 0], b + [default_count else 0])
   prove if is_permutation(a.filter(count => count > 0), b.filter(count => count > 0)) {
-    a.filter(count => count > 0).sorted() == b.filter(count => count > 0).sorted()
+    all_a.filter(count => count > 0).sorted() == all_b.filter(count => count > 0).sorted()
   }
 
-  keyless.saved_size(a, bits, kind) == keyless.saved_size(b, bits, kind)
+  keyless.saved_size(a, bits, kind, default_count)
+    == keyless.saved_size(b, bits, kind, default_count)
 }
 
 // What's saved of a weighted table is never more than of the plain one, whichever seeds they have.
@@ -119,11 +168,12 @@ pub fn weighted_is_no_larger(
   seeds: [u64],
   other_seeds: [u64],
   bits: FingerprintBits,
+  default: Int?,
 ) -> Bool {
   claim if succeeds { result }
 
-  weighted = keyless.build(entries, seeds, bits, :weighted)
-  plain = keyless.build(entries, other_seeds, bits, :plain)
+  weighted = keyless.build(entries, seeds, bits, :weighted, default)
+  plain = keyless.build(entries, other_seeds, bits, :plain, default)
   proof keyless.no_larger(weighted, plain, entries, bits)
   weighted.to_bytes().size <= plain.to_bytes().size
 }

@@ -35,6 +35,12 @@ pub fn saved_size(
     result == size_for(rank_counts(given), fingerprint_bits, kind, default_count)
   }
 
+  // Weighting adds nothing, and a default adds at most 12 bytes.
+  claim if succeeds {
+    result <= size_for(rank_counts(given), fingerprint_bits, :plain, default_count)
+      and result <= size_for(rank_counts(given), fingerprint_bits, kind, none) + 12
+  }
+
   all_counts = counts + [default_count else 0]
   if all_counts.any(count => count < 0) { fail :negative_count }
 

@@ -14,10 +14,12 @@ fn smaller_table(
 ) -> Table? {
   proved require are_coded(hashed, codes, values.size)
   proved require every count in count_by_code(hashed, codes, values.size) { count > 0 }
+  proved require if default is some(given) { given.key_count <= hashed.size }
   claim never panics
   claim terminates
   claim if result is some(built) {
     built.is_table_of(hashed, codes, values, seed)
+      and built.default == default
       and built.byte_size() == size_for(
         rank_counts(count_by_code(hashed, codes, values.size)),
         fingerprint_bits,

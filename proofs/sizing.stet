@@ -20,9 +20,12 @@ spec fn size_for(
     + by_rank.size * value_size
     + default_size(default_count is not none)
     + checksum_size
-  if staging_for(by_rank, fingerprint_bits, kind, default_count else 0) is some(staging) {
-    return framing + plan.byte_size(staging.plan.stages)
-  }
+
+  // Falling back on the plain staging changes nothing. It spares a proof that the first call
+  // returns.
+  chosen = staging_for(by_rank, fingerprint_bits, kind, default_count else 0)
+    else staging_for(by_rank, fingerprint_bits, :plain, default_count else 0)
+  if chosen is some(staging) { return framing + plan.byte_size(staging.plan.stages) }
 
   width = code_width(by_rank.size) + fingerprint_bits
   framing + (Layout.for_keys(by_rank.sum()).cell_count() * width + 7) / 8
@@ -46,6 +49,7 @@ spec fn Table.has_size_for(
 ) -> Bool {
   by_rank == keys.counts_by_rank(entries)
     and are_possible(by_rank)
+    and keys.is_count_of(@default?.key_count, @default_value(), entries)
     and @byte_size() == size_for(by_rank, fingerprint_bits, kind, @default?.key_count)
 }
 
@@ -54,7 +58,8 @@ proof fn has_plain_size(built: Table, tallies: [Int], fingerprint_bits: Fingerpr
   require tallies.size == built.values.size, tallies.sum() == built.key_count
   require Layout.for_keys(built.key_count) returns _
   claim built.byte_size()
-    == size_for(rank_counts(tallies), fingerprint_bits, :plain, built.default?.key_count)
+    == size_for(rank_counts(tallies), fingerprint_bits, :plain, none)
+      + default_size(built.default is not none)
 
   by_rank = rank_counts(tallies)
   prove by_rank.size == built.values.size and by_rank.sum() == built.key_count
@@ -98,6 +103,30 @@ proof fn tallies_are_counts(
   prove tallies.sorted() == keys.counts_by_value(entries).sorted()
 }
 
+proof fn default_is_counted(
+  value: Int,
+  values: [Int],
+  entries: [Entry],
+  codes: [u32],
+  hashed: [Hashed],
+) {
+  require not keys.has_conflict(entries), keys.has_each_key_once(hashed, entries)
+  require are_codes(codes, values, entries)
+  claim hashed.count(item => has_value(item, codes, values, value))
+    == keys.count_keys_with(entries, value)
+
+  keys.counts_each_key_once(hashed, entries, value, entries.size)
+  count_same(
+    hashed,
+    item => has_value(item, codes, values, value),
+    item => keys.is_counted(item, entries, value, entries.size),
+  )
+}
+
+spec fn has_value(item: Hashed, codes: [u32], values: [Int], value: Int) -> Bool {
+  item.position < codes.size and values.get(codes[item.position]) == value
+}
+
 proof fn same_members(a: [Int], b: [Int]) {
   require has_no_repeats(a),
     has_no_repeats(b),
@@ -133,12 +162,13 @@ internal proof fn size_is_told(
   counts: [Int],
   fingerprint_bits: FingerprintBits,
   kind: Kind,
+  default_count: Int?,
 ) {
+  require keys.is_count_of(default_count, built.default_value(), entries)
   require entries.size <= max_keys, counts.size <= 1 << 48, keys.are_counts_of(counts, entries)
   require built.is_sized_for(entries, fingerprint_bits, kind)
   claim (every count in counts { count >= 0 }) and counts.sum() <= max_keys
-  claim built.byte_size()
-    == size_for(rank_counts(counts), fingerprint_bits, kind, built.default?.key_count)
+  claim built.byte_size() == size_for(rank_counts(counts), fingerprint_bits, kind, default_count)
 
   same_ranking(counts, entries)
   prove rank_counts(counts) == keys.counts_by_rank(entries)
@@ -152,5 +182,15 @@ internal proof fn no_larger(
 ) {
   require weighted.is_sized_for(entries, fingerprint_bits, :weighted),
     plain.is_sized_for(entries, fingerprint_bits, :plain)
+  require weighted.default_value() == plain.default_value()
   claim weighted.byte_size() <= plain.byte_size()
+
+  prove weighted.default?.key_count == plain.default?.key_count
+
+  is_told_no_larger(keys.counts_by_rank(entries), fingerprint_bits, plain.default?.key_count)
+}
+
+proof fn is_told_no_larger(by_rank: [Int], fingerprint_bits: FingerprintBits, default_count: Int?) {
+  claim size_for(by_rank, fingerprint_bits, :weighted, default_count)
+    <= size_for(by_rank, fingerprint_bits, :plain, default_count)
 }
