@@ -59,6 +59,9 @@ pub fn Cascade.rank_of(self, key_hash: u64) -> Int? {
       ^ cells.low_bits(fingerprint(hash), stage.width)
 
     prove word == @word_at(at, key_hash) and word < 1 << stage.width
+
+    // The next rank is one of the plan's, so it can't overflow.
+    prove plan.count_ranks(@plan.stages[..at + 1]) <= @plan.value_count
     match stage.role {
       :fingerprint => if word != 0 { return none }
       :filter => if word != 0 { return Int(stage.first) }
@@ -90,6 +93,8 @@ pub fn solve(ranked: [Ranked], take planned: Plan) -> Cascade? {
   var rows = List<Row>()
   for at in 0..planned.stages.size {
     invariant rows.size == at and fit(rows, planned.stages)
+
+    // Each row so far gives every key that it holds the word that the key needs.
     invariant every key in ranked { is_served(key, planned.stages, rows) }
 
     rows.push(try next_row(ranked, planned, rows))

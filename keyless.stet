@@ -177,8 +177,10 @@ pub fn build(
 
   (values, codes) = assign_codes(entries)
   for tried, seed in seeds {
-    // A seed is only passed over because it stalled.
+    // A conflict is found with the first seed.
     invariant tried == 0 or not keys.has_conflict(entries)
+
+    // A seed is only passed over because it stalled.
     invariant every earlier in 0..tried {
       stalls(entries, seeds[earlier], fingerprint_bits, kind, default)
     }

@@ -47,8 +47,10 @@ pub fn without_repeats(entries: [Entry], hash_of: fn([u8]) -> u64) -> List<Hashe
   for i in 0..hashed.size {
     invariant every ahead in i..sorted.size { hashed[ahead] == sorted[ahead] }
 
-    // Of the items so far, it has kept each key's first, and noted the earliest conflict.
+    // Of the items so far, it has kept each key's first.
     invariant is_kept(hashed[..kept], sorted, i, entries)
+
+    // It has also noted the earliest conflict among them.
     invariant is_earliest_so_far(earliest, sorted, i, entries)
 
     item = hashed[i]

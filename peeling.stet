@@ -98,6 +98,7 @@ fn peel(edit users: [Users], layout: Layout, equations: ProofOnly<List<Equation>
   // The positions of the equations that have been peeled, in order.
   spec var taken: List<Int> = []
   for swept in 0..users.size {
+    // The sweep only moves on when no cell is waiting to be peeled.
     invariant pending.size == 0 and is_progress(users, peeled, equations, layout, taken)
 
     // Nothing behind the sweep can be peeled, so at the end, whatever is left is a knot.

@@ -19,13 +19,7 @@ proof fn has_one_more_rank(stages: [Stage], sieve_size: Int, others: [Stage], en
   require is_sifted(stages, sieve_size, others), sieve_size <= end <= stages.size
   claim count_ranks(stages[..end]) == count_ranks(others[..end - sieve_size]) + 1
 
-  if end > sieve_size {
-    has_one_more_rank(stages, sieve_size, others, end - 1)
-    unfold count_ranks(stages[..end])
-    unfold count_ranks(others[..end - sieve_size])
-  } else {
-    unfold count_ranks(stages[..end]) 3
-  }
+  if end > sieve_size { has_one_more_rank(stages, sieve_size, others, end - 1) }
 }
 
 proof fn stays_complete(stages: [Stage], sieve_size: Int, others: [Stage], value_count: Int) {
@@ -36,9 +30,5 @@ proof fn stays_complete(stages: [Stage], sieve_size: Int, others: [Stage], value
   has_one_more_rank(stages, sieve_size, others, stages.size)
   prove every at in sieve_size..stages.size {
     count_ranks(stages[..at]) == count_ranks(others[..at - sieve_size]) + 1
-  } by {
-    has_one_more_rank(stages, sieve_size, others, at)
   }
-
-  prove every at in 0..sieve_size { count_ranks(stages[..at]) == 1 }
 }

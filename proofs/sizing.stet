@@ -116,11 +116,6 @@ proof fn default_is_counted(
     == keys.count_keys_with(entries, value)
 
   keys.counts_each_key_once(hashed, entries, value, entries.size)
-  count_same(
-    hashed,
-    item => has_value(item, codes, values, value),
-    item => keys.is_counted(item, entries, value, entries.size),
-  )
 }
 
 spec fn has_value(item: Hashed, codes: [u32], values: [Int], value: Int) -> Bool {
