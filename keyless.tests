@@ -163,16 +163,18 @@ test "loading takes room for the values, and none for the cells" {
   expect loaded == built
 }
 
-test "loading a weighted table takes room for the values and stages, and none for the cells" {
+test "loading a table of stages takes room for the values and stages, and none for the cells" {
   names = numbered("name", 20_000)
-  built = build(entries_with(names, [19_000, 600, 400]), some_seeds, 32, :weighted)
+  kind = each(Kind.all)
+  default: Int? = if kind == :plain { 0 } else { each(none, 1) }
+  built = build(entries_with(names, [19_000, 600, 400]), some_seeds, 32, kind, default)
   var saved = built.to_bytes()
   saved.shrink_to_fit()
 
   var loaded: Table? = none
   allocated = sim.bytes_allocated(() => { loaded = Table.from_bytes(saved.take()) })
   expect allocated <= 8 * 3 + 32 * 4
-  expect loaded == built and built.kind() == :weighted
+  expect loaded == built and built.kind() == kind
 }
 
 test "bits per key is the size of all that's saved, however long the keys are" {
