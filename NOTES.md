@@ -1,7 +1,7 @@
 # Notes
 
 ## Open questions
-- The ticket on defaults asks to leave out the names that have the default "where you can". If they were simply dropped, one in 2^f would get another value, against rule 1. So the table keeps a bit for each one that its fingerprints would let in. With few or no fingerprint bits, or very many such names, that makes it well larger than the other entries alone. Is that the right price for rule 1?
+- The ticket on defaults asks to leave out the names that have the default "where you can". If they were simply dropped, one in 2^f would get another value, against rule 1. So the table keeps a bit for each one that its fingerprints would let in. With few or no fingerprint bits, or very many such names, that makes it much larger than the other entries alone: for the ticket's names it's under 1% larger with 8 bits, but about four times the size with none. Is that the right price for rule 1?
 
 ## Rules that must always hold
 1. Every key that I gave the builder returns exactly its own value, from a plain table or a weighted one, even if that value is the default. I never get a partly correct table.

@@ -1,5 +1,5 @@
 # keyless
-A compact frozen table that returns a small value for each known key, without keeping the keys. Ten million names in 16 categories take 5.6 MB, however long the names are. If a few values are common, a weighted table takes far less. Optional fingerprints reject most unknown keys.
+A compact frozen table that returns a small value for each known key, without keeping the keys. Ten million names in 16 categories take 5.6 MB, however long the names are. If a few values are common, a weighted table takes far less. Optional fingerprints reject most unknown keys, or give them a default value.
 
 Add it to a Stet project with `stet add PATH/TO/keyless local/keyless`.
 
@@ -26,12 +26,13 @@ That prints `otter: 2` and `teapot: unknown`. demo/main.stet is a longer example
 
 | Call | What it does |
 |-|-|
-| `build(entries, seeds, fingerprint_bits = 0, kind = :plain)` | Builds a `:plain` or `:weighted` table with the first seed that doesn't stall. A key is any text or bytes, and a value is any Int. |
-| `saved_size(counts, fingerprint_bits = 0, kind = :plain)` | The exact `byte_size` that a table would have, from the number of distinct keys for each value. Their order doesn't matter, and zeros are ignored. |
-| `table.get(key)` | Returns a known key's value. For an unknown key, it returns none or one of the table's values. |
+| `build(entries, seeds, fingerprint_bits = 0, kind = :plain, default = none)` | Builds a `:plain` or `:weighted` table with the first seed that doesn't stall. A key is any text or bytes, and a value is any Int. |
+| `saved_size(counts, fingerprint_bits = 0, kind = :plain, default_count = none)` | The exact `byte_size` that a table would have, from the number of distinct keys for each value. Their order doesn't matter, and zeros are ignored. A default's keys go in `default_count`, and not in `counts`. |
+| `table.get(key)` | Returns a known key's value. For an unknown key, it returns one of the table's values, or else the default, or none if there's no default. |
+| `table.default_value()` | The default, or none if the table has none. |
 | `table.bits_per_key()`, `table.byte_size()` | The size of the whole saved table. It takes about as much memory, and 8 bytes more for each distinct value if it was loaded. |
-| `table.false_accept_chance()` | The estimated chance that an unknown key gets a value. |
-| `table.key_count`, `table.seed` | The number of distinct keys, and the seed that was used. |
+| `table.false_accept_chance()` | The estimated chance that an unknown key gets a value other than the default. |
+| `table.key_count`, `table.seed` | The number of distinct keys, including those that have the default, and the seed that was used. |
 | `table.kind()` | Whether it's `:plain` or `:weighted`. All the other calls work alike for both. |
 | `table.to_bytes()`, `Table.from_bytes(bytes)` | Save and load it, with a checksum. The format is at the top of saving.stet. |
 
@@ -63,12 +64,39 @@ built = keyless.build(entries, seeds, kind: :weighted)
 
 The times are the middle of three runs on one core of a busy server, where they varied by up to a factor of two. A lookup is the average over all the keys. In a weighted table a rare value takes longer than a common one, because its key goes through more rows of cells.
 
-**The kind changes what strangers get.** They get nothing or one of the table's values, but:
+**The kind changes what strangers get.** Without a default, they get nothing or one of the table's values, but:
 - A plain table gives each value equally often. If the number of values isn't a power of two, it rejects some strangers even without fingerprints. In the first row above, it rejects 3 in 8.
 - A weighted table only rejects by fingerprints, so without them **every stranger gets a value.** That's usually a common one. In the first row, 94% get the commonest.
 
+## Giving a default
+A table with a default returns it wherever it would have returned none, so it answers every lookup. The default is any Int, and no entry needs to have it. With `f` fingerprint bits, at most about one stranger in 2^f gets anything else.
+
+```stet
+allowed = 0
+built = keyless.build(entries, seeds, fingerprint_bits: 8, kind: :weighted, default: allowed)
+
+// Give a `default_count` of 0 if no entry has the default.
+others = [600_000, 200_000, 100_000, 100_000]
+size = keyless.saved_size(others, 8, :weighted, default_count: 9_000_000)  // 1,374,570 bytes
+```
+
+These are the bytes for those ten million names, of which nine million have the default:
+
+| Fingerprint bits | Kind | No default | With the default | The other million alone |
+|-|-|-|-|-|
+| 8 | plain | 15,358,712 | 1,430,098 | 1,420,008 |
+| | weighted | 12,124,751 | 1,374,570 | 1,364,510 |
+| 0 | plain | 4,188,794 | 1,010,358 | 284,055 |
+| | weighted | 954,818 | 954,830 | 228,542 |
+
+With the default and 8 bits, either kind took about 2 seconds to build, and 45 ns for a lookup.
+
+**Go on listing the names that have the default.** A name that you list always gets its own value, but one that you don't is a stranger, and 35,000 of those nine million would get another value. The builder leaves out the ones that the fingerprints turn away, and keeps about a bit for each of the rest. That takes more room if there are few fingerprint bits, or very many such names for each of the others. Then it uses more bits than you asked for if that's smaller, or keeps all the names, so a default never adds more than 12 bytes.
+
+A release from before defaults refuses such a table with `:unknown_version(3)` or `:unknown_version(4)`.
+
 ## Choosing seeds
-Up to a billion keys, fewer than one seed in ten stalls, so eight different ones are plenty. Near the limit of 2^31 it's about one in eight, because two keys may share a 64-bit hash. A weighted table is peeled in stages, and each stage gets four tries with a seed, so its seeds hardly ever stall unless two keys do share a hash.
+Up to a billion keys, fewer than one seed in ten stalls, so eight different ones are plenty. Near the limit of 2^31 it's about one in eight, because two keys may share a 64-bit hash. A table that's weighted, or leaves out its default's keys, is peeled in stages, and each stage gets four tries with a seed, so its seeds hardly ever stall unless two keys do share a hash.
 
 Fixed seeds give the same table from the same entries. **But if other people choose the keys that you build with or look up, use seeds that they can't guess:**
 
@@ -77,7 +105,7 @@ seeds = List.filled_by(8, _ => Random.bytes(8).load_le64(0))
 ```
 
 Someone who knows your seeds can do two things, even without the table. Neither makes a known key return a wrong value.
-- They can make `build` fail, by adding two keys for each seed that point to the same three cells. For a weighted table, they can add more keys with a common value than it has room to tell from the rare ones.
+- They can make `build` fail, by adding two keys for each seed that point to the same three cells. For a table of stages, they can add more keys with a common value, or the default, than it has room to tell from the others.
 - They can pick unknown keys that are accepted far more often than the estimate says. With 1,000 keys and 16 fingerprint bits, it was 1 in 100, and not 1 in 65,536.
 
 ## Choosing fingerprint bits
@@ -93,16 +121,17 @@ In a plain table, a cell has enough bits to number the distinct values, plus the
 On one core of a server, each of those took 2 to 7 seconds to build, depending on the machine, and 50 bytes of memory for each key beyond the entries themselves. A lookup took 25 to 120 ns, depending on how much of the table was in the cache.
 
 ## What's proved and what's tested
-**Proved of `build`,** for any entries and seeds, and for both kinds:
+**Proved of `build`,** for any entries and seeds, for both kinds, and with or without a default:
 - Every key of the table returns exactly its own value. That follows from the proof of peeling. `build` still looks up every entry before it returns, in case of a fault in the machine.
 - It never panics or hangs. It fails for an empty list of seeds, and otherwise for more than 2^31 entries, and the next two rules cover every other call.
 - It reports a conflict exactly when a key has two values. It names the earliest entry that contradicts another, and that key's first entry.
-- If there's no conflict, it uses the first seed that doesn't stall, and fails with `:every_seed_stalled` exactly when they all do. For a plain build, a seed stalls if there are some keys of which none has a cell that the others don't use, so that no order of peeling could finish. For a weighted one, the proof only says that whether a seed stalls doesn't depend on the other seeds.
-- `key_count` is the number of distinct keys. A plain table's size depends only on that, the number of distinct values and the fingerprint bits.
+- If there's no conflict, it uses the first seed that doesn't stall, and fails with `:every_seed_stalled` exactly when they all do. For a plain build without a default, a seed stalls if there are some keys of which none has a cell that the others don't use, so that no order of peeling could finish. For any other, the proof only says that whether a seed stalls doesn't depend on the other seeds.
+- `key_count` is the number of distinct keys. Without a default, a plain table's size depends only on that, the number of distinct values and the fingerprint bits.
 - The saved size is exactly what `saved_size` tells for the number of distinct keys that each value has. A weighted table is never larger than the plain one, whichever seeds they have.
-- The table only ever returns values that were in your entries.
+- The table only ever returns its default or values that were in your entries.
+- It has the default that you gave, or none if you gave none. With one, it answers every lookup.
 
-**Proved of `saved_size`:** it never panics or hangs, and it fails exactly when a count is negative or the total is above 2^31. The counts' order and any zeros make no difference, and it never tells a larger size for weighted than for plain.
+**Proved of `saved_size`:** it never panics or hangs, and it fails exactly when a count is negative or the total is above 2^31. The counts' order and any zeros make no difference, and it never tells a larger size for weighted than for plain. A default adds at most 12 bytes.
 
 **Proved of a table** of either kind:
 - If it's saved and loaded, it's the same table, with the same answer for every key.
@@ -113,12 +142,14 @@ On one core of a server, each of those took 2 to 7 seconds to build, depending o
 **Where the proofs stop.** They don't cover running out of memory, and they take the standard library's claims about its sort, Map, SipHash and CRC-32 as given. They don't say that the hashing spreads keys well, so they'd still hold if nearly every seed stalled. They're about one release, and not about tables that an earlier one saved. Damage to several bytes is left to the checksum, which misses about one accident in four billion, and doesn't stop a forgery. A forged table can give any answers and report any `key_count`, so only load bytes from a source that you trust.
 
 **Only tested.**
-- That few seeds stall, which is counted for up to a million keys in plain tables and 131,071 in weighted ones, and that a table has few spare cells.
+- That few seeds stall, which is counted for up to a million keys in plain tables, 131,071 in weighted ones and 100,000 with a default, and that a table has few spare cells.
 - How much room weighting saves, and how fast it is. The proofs would still hold if it saved none.
 - That you get the very same table as from a plain build if weighting would save nothing, and that `kind` says which you got.
+- How much room a default saves, and that most strangers get it.
+- That a build without a default gives the same bytes as earlier releases did, for one table of each kind.
 - That every byte of a long key counts.
 - That `bits_per_key` divides the size by the keys, and that unknown keys are accepted as often as the estimate says.
-- That tables saved in version 1 of the format keep their answers. The tests have two such tables, of 3 keys and 20,000, and compare the package with a separate reader of the format. They compare the choice of cells in layouts of up to 2^32 cells. Version 2 has one such table, and a separate reader too.
-- That `from_bytes` takes no memory for a second copy of the cells, and only 8 bytes for each distinct value and up to 32 for each stage of a weighted table. If you use the list of bytes again afterward, Stet copies it for you first.
+- That tables saved in version 1 of the format keep their answers. The tests have two such tables, of 3 keys and 20,000, and compare the package with a separate reader of the format. They compare the choice of cells in layouts of up to 2^32 cells. Version 2 has one such table, and a separate reader too. Version 4 has one of each kind, and version 3 is compared with version 1.
+- That `from_bytes` takes no memory for a second copy of the cells, and only 8 bytes for each distinct value and up to 32 for each stage. If you use the list of bytes again afterward, Stet copies it for you first.
 
-test/ten_million.stet and test/weighted.stet run the package at full size, and test/stalls.stet counts stalls in large tables.
+test/ten_million.stet, test/weighted.stet and test/defaults.stet run the package at full size, and test/stalls.stet counts stalls in large tables.
