@@ -90,6 +90,14 @@ fn staging_for(
         < plain_cells_size(by_rank.sum(), by_rank.size, fingerprint_bits)
   }
 
+  claim if result is some(staging) {
+    if staging.is_sifted {
+      default_count > 0
+    } else {
+      staging.plan.fingerprint_bits() == fingerprint_bits
+    }
+  }
+
   row_size = plain_cells_size(by_rank.sum(), by_rank.size, fingerprint_bits)
   plain = smaller(none, sifted(by_rank, fingerprint_bits, :plain, default_count), row_size)
   if kind == :plain or by_rank.is_empty() { return plain }
