@@ -122,16 +122,17 @@ On one core of a server, each of those took 2 to 7 seconds to build, depending o
 
 ## What's proved and what's tested
 **Proved of `build`,** for any entries and seeds, for both kinds, and with or without a default:
-- Every key of the table returns exactly its own value. That follows from the proof of peeling. `build` still looks up every entry before it returns, in case of a fault in the machine.
-- It never panics or hangs. It fails for an empty list of seeds, and otherwise for more than 2^31 entries, and the next two rules cover every other call.
-- It reports a conflict exactly when a key has two values. It names the earliest entry that contradicts another, and that key's first entry.
-- If there's no conflict, it uses the first seed that doesn't stall, and fails with `:every_seed_stalled` exactly when they all do. For a plain build without a default, a seed stalls if there are some keys of which none has a cell that the others don't use, so that no order of peeling could finish. For any other, the proof only says that whether a seed stalls doesn't depend on the other seeds.
+- Every key that you gave returns exactly its own value. That follows from the proof of peeling. `build` still looks up every entry before it returns, in case of a fault in the machine.
+- It never panics or hangs. It refuses an empty list of seeds, and more than 2^31 entries.
+- Otherwise, it reports a conflict exactly when a key has two values. It names the earliest entry that contradicts another, and that key's first entry.
+- If there's no conflict, it uses the first seed that doesn't stall, and fails with `:every_seed_stalled` exactly when they all do.
+- In a plain build without a default, a seed only stalls if no order of peeling could finish.
 - `key_count` is the number of distinct keys. Without a default, a plain table's size depends only on that, the number of distinct values and the fingerprint bits.
-- The saved size is exactly what `saved_size` tells for the number of distinct keys that each value has. A weighted table is never larger than the plain one, whichever seeds they have.
+- The saved size is exactly what `saved_size` tells for the number of distinct keys that each value has. A weighted table is never larger than the plain one with the same entries, fingerprint bits and default, whichever seeds they have.
 - The table only ever returns its default or values that were in your entries.
 - It has the default that you gave, or none if you gave none. With one, it answers every lookup.
 
-**Proved of `saved_size`:** it never panics or hangs, and it fails exactly when a count is negative or the total is above 2^31. The counts' order and any zeros make no difference, and it never tells a larger size for weighted than for plain. A default adds at most 12 bytes.
+**Proved of `saved_size`:** it never panics or hangs, and it fails exactly when a count is negative or the total is above 2^31. The counts' order and any zeros make no difference, and it never tells a larger size for weighted than for plain. A default adds at most 12 bytes, compared with counting its keys as those of an ordinary value. The size may still be far more than for the other keys alone.
 
 **Proved of a table** of either kind:
 - If it's saved and loaded, it's the same table, with the same answer for every key.
@@ -139,13 +140,17 @@ On one core of a server, each of those took 2 to 7 seconds to build, depending o
 - `get` never panics or allocates, `to_bytes` never panics, and no bytes can make `from_bytes` panic or hang.
 - `byte_size` is exactly the size of what `to_bytes` returns.
 
-**Where the proofs stop.** They don't cover running out of memory, and they take the standard library's claims about its sort, Map, SipHash and CRC-32 as given. They don't say that the hashing spreads keys well, so they'd still hold if nearly every seed stalled. They're about one release, and not about tables that an earlier one saved. Damage to several bytes is left to the checksum, which misses about one accident in four billion, and doesn't stop a forgery. A forged table can give any answers and report any `key_count`, so only load bytes from a source that you trust.
+**Where the proofs stop.** They don't cover running out of memory, and they take the standard library's claims about its sort, Map, SipHash and CRC-32 as given. They're about one release, and not about tables that an earlier one saved.
+
+They don't promise that a build succeeds. They'd still hold if the hashing made nearly every seed stall, or if a build that's weighted or has a default gave up on a seed that could have worked. Nor do they say how many unknown keys are rejected or get the default.
+
+Damage to several bytes is left to the checksum, which misses about one accident in four billion, and doesn't stop a forgery. A forged table can give any answers and report any `key_count`, so only load bytes from a source that you trust.
 
 **Only tested.**
 - That few seeds stall, which is counted for up to a million keys in plain tables, 131,071 in weighted ones and 100,000 with a default, and that a table has few spare cells.
 - How much room weighting saves, and how fast it is. The proofs would still hold if it saved none.
 - That you get the very same table as from a plain build if weighting would save nothing, and that `kind` says which you got.
-- How much room a default saves, and that most strangers get it.
+- How much room a default saves, and that with `f` fingerprint bits at most about one stranger in 2^f gets anything else. Without fingerprints, it may be that no stranger gets the default.
 - That a build without a default gives the same bytes as earlier releases did, for one table of each kind.
 - That every byte of a long key counts.
 - That `bits_per_key` divides the size by the keys, and that unknown keys are accepted as often as the estimate says.
