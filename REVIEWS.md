@@ -23,3 +23,34 @@ The callers weren't committed. Most imported the package as a user would, and RE
 - **Slow input:** three million distinct or patterned values, ten million repeats or conflicts of three keys, and `saved_size` for 30 million counts that add up to nearly 2^31. None took over about 2 seconds.
 - **1.2 million tries at damaging a table,** in all four versions. Every damaged one was refused. With the checksum mended, none panicked in loading or in a lookup.
 - **150 million keys,** plain with 32 bits and weighted with a default. Each built with its first seed, in about 70 seconds. There wasn't the memory to build near the limit of 2^31.
+
+## 2027-01-07, at e5dc580
+A second review, which looked where the first didn't. **One bug found.** No table gave a wrong answer.
+
+### Bug: README.md's first example can't be released
+- **Input:** Make a project with `stet new DIR tool`, remove its sample sources and tests, and save README.md's first example as src/main.stet. Run `stet add PATH/TO/keyless local/keyless`, `stet needs src/main.stet --fix` and `stet release`.
+- **The right answer:** It writes out/main. SPEC.md asks for a package that other programs import, and the example has no claims of its own. With the package as it was at ae1f143, before weighted tables, it's released and runs.
+- **What it did:** After 85 seconds it exits with 1, and builds nothing:
+
+  ```
+  release: FAILED: 2 claims aren't proved (deps/local.keyless/cascade.stet:170, deps/local.keyless/proofs/keys.stet:118).
+  ```
+
+That was with `--fresh`, on an idle machine, with stet 20270105-b000e3838. `stet prove --thorough` fails in that project too, and three other programs that call `build` were refused for the same two claims. The example also fails with the package at 8d9fcfb, before defaults.
+
+These all pass, so they don't show it: `stet build` and `stet prove deps` in the caller, `stet release` in the package itself, and the release of a program that only calls `from_bytes` and `get`.
+
+### For the owner to decide
+1. **Building takes more memory than README.md says.** It gives 50 bytes for each key beyond the entries, for ten million keys with 16 values. That table took 52 at ae1f143, and takes 63 now. The ticket's names take 76, weighted with 8 fingerprint bits and no default. Someone who chooses a machine by that figure could run out. Should the figure change, or the build?
+2. **"Fixed seeds give the same table from the same entries" needs the same order too.** Reversing 400,000 entries with five values gave the same size but different bytes, in both kinds, with and without a default. That matters to someone who compares saved tables to see whether devices need an update. Is it enough to say so?
+3. **With fixed seeds, the same strangers keep getting in.** Each table's own chance is true, but two tables' chances can't be multiplied. After one name in 400,000 was changed, 88% of the strangers that a plain table accepted were accepted again. Two unrelated tables of two keys, with 8 bits, shared half of theirs, and 1 in 240 with different seeds. Should README.md advise new seeds for each table?
+
+### What I tried
+The callers weren't committed.
+- **Shipping it as a user would,** which found the bug.
+- **Other targets.** The 84 tests that can run as Wasm and as JavaScript pass in both. A table built at compile time has the same bytes as one built at run time.
+- **Files on a device.** Tables of 43 to 49 MB, in all four versions, loaded in under 0.4 MB more than their size, and all ten million keys had their values. Files that were doubled, spliced from two tables, given CR LF line ends or passed through UTF-8 were refused.
+- **Strangers that resemble keys:** known names in upper case, cut short, doubled, or ending in a zero byte or a newline, and names that a rebuild had dropped. All got in as often as the table said.
+- **Odd keys and seeds:** keys of over 4 GB, 30,000 keys of zeros that differ only in length, and the seeds 0 and 2^64 - 1. Eight tasks also read one table together.
+- **Stalls at the layout's edges:** every size up to 1,500 keys (at worst 6.4% of seeds), both sides of each change in the number of segments up to 200,000 keys (3%), and 500 setups with a default and 1 to 40 other keys (5.2%).
+- **A billion keys,** with the package's hash and layout but a leaner peeler of my own. Two seeds peeled. The third left two keys, and two did share a 64-bit hash, as README.md warns. That's too few seeds to give a rate. A run at 2^31 keys didn't finish in 20 minutes.
