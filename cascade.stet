@@ -167,13 +167,7 @@ fn equations_for(ranked: [Ranked], planned: Plan, rows: [Row], salt: u8) -> List
   proved require every key in ranked { key.rank < planned.value_count }
   proved require rows.size < planned.stages.size and fit(rows, planned.stages)
   claim result.size <= ranked.size
-  claim every key in ranked {
-    if needs_equation(key, planned.stages, rows, rows.size) {
-      any equation in result {
-        is_equation_for(equation, key, planned.stages, rows.size, salt)
-      }
-    }
-  }
+  claim has_needed_equations(result, ranked, planned.stages, rows, salt)
 
   var equations = ranked.filter_map(key => {
     if is_held(key, planned.stages, rows) {
@@ -182,6 +176,9 @@ fn equations_for(ranked: [Ranked], planned: Plan, rows: [Row], salt: u8) -> List
       none
     }
   })
+
+  // A user's release needs this step, though the package's own doesn't.
+  prove has_needed_equations(equations, ranked, planned.stages, rows, salt)
 
   // Peeling is much faster in order of the hashes, and their top bits are enough for that.
   equations.sort_by_int(equation => Int(equation.hash >> 48))

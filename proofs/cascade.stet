@@ -148,6 +148,21 @@ spec fn is_equation_for(
       == wanted_word(stages, at, key.rank)
 }
 
+// Each key that the next stage holds has its equation.
+spec fn has_needed_equations(
+  equations: [Equation],
+  ranked: [Ranked],
+  stages: [Stage],
+  rows: [Row],
+  salt: u8,
+) -> Bool {
+  every key in ranked {
+    if needs_equation(key, stages, rows, rows.size) {
+      any equation in equations { is_equation_for(equation, key, stages, rows.size, salt) }
+    }
+  }
+}
+
 proof fn mask_cancels(branch: u64, print: u64, width: StageWidth) {
   claim cells.low_bits(branch ^ print, width) ^ cells.low_bits(print, width)
     == cells.low_bits(branch, width) by bits

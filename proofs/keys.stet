@@ -119,6 +119,10 @@ proof fn kept_all(kept: [Hashed], sorted: [Hashed], entries: [Entry]) {
   claim every item in kept { sorted.has(item) }
 
   unfold is_in_order(sorted, entries)
+
+  // This gives the size of `kept`. A user's release needs it, though the package's own doesn't.
+  filter_is(sorted, item => is_first(entries, item.position))
+
   kept_in_order(kept, sorted, sorted.size, entries)
   prove every at in 0..entries.size {
     any item in kept { have_same_key(entries, item.position, at) }
