@@ -745,3 +745,39 @@ test "a table that was saved in version 4 still gives its answers" {
     expect strangers.count(name => loaded.get(name) == value) == tally
   }
 }
+
+test "nearly all strangers get the default if no number of bits is given" {
+  names = List.filled_by(1000, i => "host{i}.example.com")
+  entries = names.map(name => Entry { key: name, value: 1 })
+  kind = each(Kind.all)
+  built = build(entries, some_seeds, kind: kind, default: 0)
+  expect names.all(name => built.get(name) == 1)
+
+  answers = List.filled_by(10_000, i => built.get("host{i}.example.org"))
+  expect answers.count(answer => answer == 0) == 9965
+  expect answers.count(answer => answer == 1) == 35
+
+  saved = built.to_bytes()
+  expect saved.size == 1356 and saved == build(entries, some_seeds, 8, kind, default: 0).to_bytes()
+}
+
+test "the size that's told allows for a default's bits, unless a number is given" {
+  kind = each(Kind.all)
+  expect saved_size([1000], kind: kind, default_count: 0) == 1356
+  expect saved_size([1000], kind: kind) == 42
+  expect saved_size([1000], 0, kind, default_count: 0) == 54
+}
+
+test "a table only gets fingerprints unasked if it has a default and no number is given" {
+  entries = [Entry { key: "heron", value: 1 }, Entry { key: "otter", value: 2 }]
+  kind = each(Kind.all)
+  unasked = build(entries, some_seeds, kind: kind, default: 0)
+  expect unasked.to_bytes().size == 89 and unasked.get("teapot") == 0
+
+  no_bits = build(entries, some_seeds, 0, kind, default: 0)
+  expect no_bits.to_bytes().size == 65 and no_bits.get("teapot") == 1
+  expect no_bits.false_accept_chance() == 1.0
+
+  no_default = build(entries, some_seeds, kind: kind)
+  expect no_default.to_bytes().size == 53 and no_default == build(entries, some_seeds, 0, kind)
+}
