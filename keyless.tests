@@ -781,3 +781,21 @@ test "a table only gets fingerprints unasked if it has a default and no number i
   no_default = build(entries, some_seeds, kind: kind)
   expect no_default.to_bytes().size == 53 and no_default == build(entries, some_seeds, 0, kind)
 }
+
+test "leaving out the bits is asking for 8 with a default, and for 0 without" (
+  scales: Scales,
+  default_scale: Scale,
+  seed: u64,
+) {
+  default_count: Int? = each(none, (1 << default_scale) - 1)
+  (counts, kind, seeds) = (counts_of(scales), each(Kind.all), [seed] + some_seeds)
+  all_counts = counts + [default_count else 0]
+  names = numbered("name", all_counts.sum())
+  entries = entries_with(names, all_counts)
+  default = default_count.map(_ => counts.size)
+
+  built = build(entries, seeds, kind: kind, default: default)
+  expect default is none or built.false_accept_chance() <= 0.004
+  expect built == build(entries, seeds, if default is none { 0 } else { 8 }, kind, default)
+  expect built.to_bytes().size == saved_size(counts, kind: kind, default_count: default_count)
+}

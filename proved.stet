@@ -118,6 +118,14 @@ pub fn has_told_size(
   built.to_bytes().size == told
 }
 
+// With no number of bits, the size that's told is for 8 if there's a default, and for 0 if not.
+pub fn is_told_for_usual_bits(counts: [Int], kind: Kind, default_count: Int?) -> Bool {
+  claim if succeeds { result }
+
+  keyless.saved_size(counts, kind: kind, default_count: default_count)
+    == keyless.saved_size(counts, if default_count is none { 0 } else { 8 }, kind, default_count)
+}
+
 // No weighted table is told to be larger than the plain one.
 pub fn weighting_adds_nothing(counts: [Int], bits: FingerprintBits, default_count: Int?) -> Bool {
   claim if succeeds { result }
