@@ -1,7 +1,7 @@
 # Notes
 
 ## Open questions
-- The ticket on defaults asks to leave out the names that have the default "where you can". If they were simply dropped, one in 2^f would get another value, against rule 1. So the table keeps a bit for each one that its fingerprints would let in. With few or no fingerprint bits, or very many such names, that makes it much larger than the other entries alone: for the ticket's names it's under 1% larger with 8 bits, but about four times the size with none. Is that the right price for rule 1?
+None.
 
 ## Rules that must always hold
 1. Every key that I gave the builder returns exactly its own value, from a plain table or a weighted one, even if that value is the default. I never get a partly correct table.
@@ -10,10 +10,11 @@
 4. The table doesn't keep my keys, and its size doesn't depend on how long they are.
 5. The bits per key and the chance of accepting a stranger that the table reports are true. With a default, it's the chance of getting any other value. The chance is for strangers that were chosen without knowing the table or its seed.
 6. A table that I save gives the same answers when it's loaded, and a damaged one is refused without a crash.
-7. The size that I'm told beforehand is exactly the size that I get.
+7. The size that I'm told beforehand is exactly the size that I get, also when I give a default and leave out the bits in both calls.
 8. A weighted table is never larger than the plain one.
 9. A table with a default answers every lookup. With f fingerprint bits, at most about one stranger in 2^f gets anything but the default.
-10. If I give no default, I get the same table as before there were defaults, byte for byte.
+10. If I give no default, I get the same table as before there were defaults, byte for byte. If I give a default and a number of bits, even 0, I get the same table as from the first release that had defaults.
+11. A program that uses the package as README.md shows can be released.
 
 ## Other rules
 - Keys are compared byte for byte, so case and Unicode forms matter. The empty key is a key.
@@ -30,7 +31,7 @@
   - 9,000,000, 600,000, 200,000, 100,000 and 100,000 keys take at most 1,100,000 bytes, or 12,400,000 with 8 fingerprint bits. Without fingerprints, building and an average lookup take at most three times as long as for the plain table.
   - 9,900,000 and 100,000 keys take at most 160,000 bytes, and 999,999 and 1 take at most 1,000.
   - 200,000 / i keys, for i from 1 to 200, take at most 1,100,000 bytes.
-- A default adds at most 12 bytes to a table. Its keys are only left out if that saves at least a byte, and leaving them out doesn't make a plain table say that it's weighted.
+- A default adds at most 12 bytes to a table with the same number of fingerprint bits. Its keys are only left out if that saves at least a byte, and leaving them out doesn't make a plain table say that it's weighted.
 - A table with a default may use more fingerprint bits than I asked for, if that makes it smaller. The reported chance allows for them.
 - Loading a table needs no room for a second copy of its cells, and a lookup allocates nothing.
 - A plain table is saved in version 1 of the format, and a weighted one in version 2. One with a default is saved in version 3 or 4. Earlier releases refuse the later versions as unknown. A table that was saved in any of them has to go on loading, with the same answers.

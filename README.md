@@ -26,8 +26,8 @@ That prints `otter: 2` and `teapot: unknown`. demo/main.stet is a longer example
 
 | Call | What it does |
 |-|-|
-| `build(entries, seeds, fingerprint_bits = 0, kind = :plain, default = none)` | Builds a `:plain` or `:weighted` table with the first seed that doesn't stall. A key is any text or bytes, and a value is any Int. |
-| `saved_size(counts, fingerprint_bits = 0, kind = :plain, default_count = none)` | The exact `byte_size` that a table would have, from the number of distinct keys for each value. Their order doesn't matter, and zeros are ignored. A default's keys go in `default_count`, and not in `counts`. |
+| `build(entries, seeds, fingerprint_bits = none, kind = :plain, default = none)` | Builds a `:plain` or `:weighted` table with the first seed that doesn't stall. A key is any text or bytes, and a value is any Int. |
+| `saved_size(counts, fingerprint_bits = none, kind = :plain, default_count = none)` | The exact `byte_size` that a table would have, from the number of distinct keys for each value. Their order doesn't matter, and zeros are ignored. A default's keys go in `default_count`, and not in `counts`. |
 | `table.get(key)` | Returns a known key's value. For an unknown key, it returns one of the table's values, or else the default, or none if there's no default. |
 | `table.default_value()` | The default, or none if the table has none. |
 | `table.bits_per_key()`, `table.byte_size()` | The size of the whole saved table. It takes about as much memory, and 8 bytes more for each distinct value if it was loaded. |
@@ -35,6 +35,8 @@ That prints `otter: 2` and `teapot: unknown`. demo/main.stet is a longer example
 | `table.key_count`, `table.seed` | The number of distinct keys, including those that have the default, and the seed that was used. |
 | `table.kind()` | Whether it's `:plain` or `:weighted`. All the other calls work alike for both. |
 | `table.to_bytes()`, `Table.from_bytes(bytes)` | Save and load it, with a checksum. The format is at the top of saving.stet. |
+
+In both `build` and `saved_size`, leaving out `fingerprint_bits` means 8 if there's a default, and 0 if there isn't.
 
 `build` fails with `:conflict` if a key has two different values, and says which two entries those are. It fails with `:every_seed_stalled` if no seed works. It also refuses an empty list of seeds, and more than 2^31 entries. `saved_size` fails with `:negative_count`, or with `:too_many_keys` if the counts add up to more than 2^31.
 
@@ -71,6 +73,8 @@ The times are the middle of three runs on one core of a busy server, where they 
 ## Giving a default
 A table with a default returns it wherever it would have returned none, so it answers every lookup. The default is any Int, and no entry needs to have it. With `f` fingerprint bits, at most about one stranger in 2^f gets anything else.
 
+**If you give a default and don't say how many fingerprint bits you want, you get 8,** so all but about one stranger in 256 get the default. That goes for both kinds, and for `saved_size` when it's given a `default_count`. If you give a number, even 0, it takes the place of the 8. **With 0 bits, it may be that no stranger gets the default.**
+
 ```stet
 allowed = 0
 built = keyless.build(entries, seeds, fingerprint_bits: 8, kind: :weighted, default: allowed)
@@ -91,7 +95,7 @@ These are the bytes for those ten million names, of which nine million have the 
 
 With the default and 8 bits, either kind took about 2 seconds to build, and 45 ns for a lookup.
 
-**Go on listing the names that have the default.** A name that you list always gets its own value, but one that you don't is a stranger, and 35,000 of those nine million would get another value. The builder leaves out the ones that the fingerprints turn away, and keeps about a bit for each of the rest. That takes more room if there are few fingerprint bits, or very many such names for each of the others. Then it uses more bits than you asked for if that's smaller, or keeps all the names, so a default never adds more than 12 bytes.
+**Go on listing the names that have the default.** A name that you list always gets its own value, but one that you don't is a stranger, and 35,000 of those nine million would get another value. The builder leaves out the ones that the fingerprints turn away, and keeps about a bit for each of the rest. That takes more room if there are few fingerprint bits, or very many such names for each of the others. Then it uses more bits than you asked for if that's smaller, or keeps all the names, so a default never adds more than 12 bytes to a table with the same number of fingerprint bits.
 
 A release from before defaults refuses such a table with `:unknown_version(3)` or `:unknown_version(4)`.
 
@@ -128,11 +132,11 @@ On one core of a server, each of those took 2 to 7 seconds to build, depending o
 - If there's no conflict, it uses the first seed that doesn't stall, and fails with `:every_seed_stalled` exactly when they all do.
 - In a plain build without a default, a seed only stalls if no order of peeling could finish.
 - `key_count` is the number of distinct keys. Without a default, a plain table's size depends only on that, the number of distinct values and the fingerprint bits.
-- The saved size is exactly what `saved_size` tells for the number of distinct keys that each value has. A weighted table is never larger than the plain one with the same entries, fingerprint bits and default, whichever seeds they have.
+- The saved size is exactly what `saved_size` tells for the number of distinct keys that each value has, also if you leave out the bits in both calls. A weighted table is never larger than the plain one with the same entries, fingerprint bits and default, whichever seeds they have.
 - The table only ever returns its default or values that were in your entries.
 - It has the default that you gave, or none if you gave none. With one, it answers every lookup.
 
-**Proved of `saved_size`:** it never panics or hangs, and it fails exactly when a count is negative or the total is above 2^31. The counts' order and any zeros make no difference, and it never tells a larger size for weighted than for plain. A default adds at most 12 bytes, compared with counting its keys as those of an ordinary value. The size may still be far more than for the other keys alone.
+**Proved of `saved_size`:** it never panics or hangs, and it fails exactly when a count is negative or the total is above 2^31. The counts' order and any zeros make no difference, and it never tells a larger size for weighted than for plain. If you leave out the bits, it tells the size for 8 with a default, and for 0 without. For the same number of bits, a default adds at most 12 bytes, compared with counting its keys as those of an ordinary value. The size may still be far more than for the other keys alone.
 
 **Proved of a table** of either kind:
 - If it's saved and loaded, it's the same table, with the same answer for every key.
@@ -151,6 +155,7 @@ Damage to several bytes is left to the checksum, which misses about one accident
 - How much room weighting saves, and how fast it is. The proofs would still hold if it saved none.
 - That you get the very same table as from a plain build if weighting would save nothing, and that `kind` says which you got.
 - How much room a default saves, and that with `f` fingerprint bits at most about one stranger in 2^f gets anything else. Without fingerprints, it may be that no stranger gets the default.
+- That leaving out the bits gives the very same table as asking for 8 with a default, or 0 without. The proofs cover its size.
 - That a build without a default gives the same bytes as earlier releases did, for one table of each kind.
 - That every byte of a long key counts.
 - That `bits_per_key` divides the size by the keys, and that unknown keys are accepted as often as the estimate says.

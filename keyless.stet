@@ -108,10 +108,13 @@ BuildError is Shown {
 //
 // A table with a `default` returns that wherever it would return none. No entry needs to have it,
 // and those that do take little room.
+//
+// If `fingerprint_bits` is left out, it's 8 with a default and 0 without. With 0 bits, it may be
+// that no stranger gets the default.
 pub fn build(
   entries: [Entry],
   seeds: [u64],
-  fingerprint_bits: FingerprintBits = 0,
+  fingerprint_bits: FingerprintBits? = none,
   kind: Kind = :plain,
   default: Int? = none,
 ) -> Table fails BuildError {
@@ -134,13 +137,12 @@ pub fn build(
     result.key_count == keys.count_keys(entries) and has_no_repeats(result.values)
   }
 
-  claim if succeeds and kind == :plain and default is none {
-    result.is_plain_with(fingerprint_bits)
-  }
+  spec bits = bits_for(fingerprint_bits, has_default: default is not none)
+  claim if succeeds and kind == :plain and default is none { result.is_plain_with(bits) }
 
   // The size depends only on the number of keys for each value. proved.stet shows that it's the one
   // that `saved_size` tells.
-  claim if succeeds { result.is_sized_for(entries, fingerprint_bits, kind) }
+  claim if succeeds { result.is_sized_for(entries, bits, kind) }
 
   // Each outcome has its own condition. Between them, they cover every call. The limit is written
   // out, so that a change to `max_keys` can't change what's promised.
@@ -156,36 +158,33 @@ pub fn build(
   }
 
   claim (fails :every_seed_stalled)
-    == (is_peeled
-      and every seed in seeds { stalls(entries, seed, fingerprint_bits, kind, default) })
+    == (is_peeled and every seed in seeds { stalls(entries, seed, bits, kind, default) })
 
   // The seed that's used is the first that doesn't stall.
   claim if succeeds {
-    seeds.has(result.seed) and not stalls(entries, result.seed, fingerprint_bits, kind, default)
+    seeds.has(result.seed) and not stalls(entries, result.seed, bits, kind, default)
   }
 
   claim if succeeds {
     any at in 0..seeds.size {
-      seeds[at] == result.seed and every earlier in 0..at {
-        stalls(entries, seeds[earlier], fingerprint_bits, kind, default)
-      }
+      seeds[at] == result.seed
+        and every earlier in 0..at { stalls(entries, seeds[earlier], bits, kind, default) }
     }
   }
 
   if seeds.is_empty() { fail :no_seeds }
   if entries.size > max_keys { fail :too_many_entries }
 
+  chosen_bits = bits_for(fingerprint_bits, has_default: default is not none)
   (values, codes) = assign_codes(entries)
   for tried, seed in seeds {
     // A conflict is found with the first seed.
     invariant tried == 0 or not keys.has_conflict(entries)
 
     // A seed is only passed over because it stalled.
-    invariant every earlier in 0..tried {
-      stalls(entries, seeds[earlier], fingerprint_bits, kind, default)
-    }
+    invariant every earlier in 0..tried { stalls(entries, seeds[earlier], bits, kind, default) }
 
-    attempt = table_for(entries, values, codes, seed, fingerprint_bits, kind, default) catch found {
+    attempt = table_for(entries, values, codes, seed, chosen_bits, kind, default) catch found {
       fail :conflict(found)
     }
 
@@ -201,6 +200,11 @@ pub fn build(
   }
 
   fail :every_seed_stalled
+}
+
+// Without fingerprints it may be that no stranger gets the default, so a default comes with some.
+internal fn bits_for(asked: FingerprintBits?, has_default: Bool) -> FingerprintBits {
+  asked else if has_default { 8 } else { 0 }
 }
 
 // Returns none if the seed stalls.

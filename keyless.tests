@@ -746,6 +746,13 @@ test "a table that was saved in version 4 still gives its answers" {
   }
 }
 
+test "a table with a default and a number of bits is built byte for byte as it first was" {
+  (saved, kind) = each((saved_sifted_plain, Kind.plain), (saved_sifted_weighted, Kind.weighted))
+  names = numbered("name", 5000)
+  entries = entries_with(names, [10, 4000, 980, 10])
+  expect build(entries, [0xfedc_ba98_7654_3210], 4, kind, default: 1).to_bytes() == saved
+}
+
 test "nearly all strangers get the default if no number of bits is given" {
   names = List.filled_by(1000, i => "host{i}.example.com")
   entries = names.map(name => Entry { key: name, value: 1 })

@@ -8,7 +8,7 @@ import ./keyless { Entry, FingerprintBits, Kind, Table }
 pub fn is_built(
   entries: [Entry],
   seeds: [u64],
-  bits: FingerprintBits,
+  bits: FingerprintBits?,
   kind: Kind,
   default: Int?,
   i: Size,
@@ -63,7 +63,7 @@ pub fn load_changed(original: Table, at: Size, byte: u8) -> Table {
 pub fn on_device(
   entries: [Entry],
   seeds: [u64],
-  bits: FingerprintBits,
+  bits: FingerprintBits?,
   kind: Kind,
   default: Int?,
   at: Size,
@@ -80,7 +80,7 @@ pub fn on_device(
 pub fn on_device_with_default(
   entries: [Entry],
   seeds: [u64],
-  bits: FingerprintBits,
+  bits: FingerprintBits?,
   kind: Kind,
   default: Int,
   key: [u8],
@@ -94,11 +94,12 @@ pub fn on_device_with_default(
   loaded.get(key)
 }
 
-// The size that's told for the entries' counts is the size that's saved.
+// The size that's told for the entries' counts is the size that's saved, also if both calls leave
+// out the bits.
 pub fn has_told_size(
   entries: [Entry],
   seeds: [u64],
-  bits: FingerprintBits,
+  bits: FingerprintBits?,
   kind: Kind,
   default: Int?,
   counts: [Int],
@@ -110,8 +111,9 @@ pub fn has_told_size(
 
   built = keyless.build(entries, seeds, bits, kind, default)
   all_counts = counts + [default_count else 0]
+  spec chosen_bits = keyless.bits_for(bits, has_default: default is not none)
   proof if are_right {
-    keyless.size_is_told(built, entries, all_counts, bits, kind, default_count)
+    keyless.size_is_told(built, entries, all_counts, chosen_bits, kind, default_count)
   }
 
   told = keyless.saved_size(counts, bits, kind, default_count) catch _ { return false }
@@ -127,14 +129,14 @@ pub fn is_told_for_usual_bits(counts: [Int], kind: Kind, default_count: Int?) ->
 }
 
 // No weighted table is told to be larger than the plain one.
-pub fn weighting_adds_nothing(counts: [Int], bits: FingerprintBits, default_count: Int?) -> Bool {
+pub fn weighting_adds_nothing(counts: [Int], bits: FingerprintBits?, default_count: Int?) -> Bool {
   claim if succeeds { result }
 
   keyless.saved_size(counts, bits, :weighted, default_count)
     <= keyless.saved_size(counts, bits, :plain, default_count)
 }
 
-// Naming a default adds at most 12 bytes to the size that's told.
+// For the same number of bits, naming a default adds at most 12 bytes to the size that's told.
 pub fn default_adds_little(
   counts: [Int],
   bits: FingerprintBits,
@@ -153,7 +155,7 @@ pub fn default_adds_little(
 pub fn is_told_alike(
   a: [Int],
   b: [Int],
-  bits: FingerprintBits,
+  bits: FingerprintBits?,
   kind: Kind,
   default_count: Int?,
 ) -> Bool {
@@ -175,13 +177,14 @@ pub fn weighted_is_no_larger(
   entries: [Entry],
   seeds: [u64],
   other_seeds: [u64],
-  bits: FingerprintBits,
+  bits: FingerprintBits?,
   default: Int?,
 ) -> Bool {
   claim if succeeds { result }
 
   weighted = keyless.build(entries, seeds, bits, :weighted, default)
   plain = keyless.build(entries, other_seeds, bits, :plain, default)
-  proof keyless.no_larger(weighted, plain, entries, bits)
+  spec chosen_bits = keyless.bits_for(bits, has_default: default is not none)
+  proof keyless.no_larger(weighted, plain, entries, chosen_bits)
   weighted.to_bytes().size <= plain.to_bytes().size
 }

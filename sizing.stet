@@ -17,28 +17,30 @@ SizeError is Shown {
 // keys for each value, in any order, and zeros are ignored.
 //
 // For a table with a default, give the number of keys that have it as `default_count`, even if
-// that's 0, and leave them out of `counts`.
+// that's 0, and leave them out of `counts`. As in `build`, `fingerprint_bits` is then 8 if it's
+// left out, and otherwise 0.
 pub fn saved_size(
   counts: [Int],
-  fingerprint_bits: FingerprintBits = 0,
+  fingerprint_bits: FingerprintBits? = none,
   kind: Kind = :plain,
   default_count: Int? = none,
 ) -> Int fails SizeError {
   claim never panics
   claim terminates
 
+  spec bits = bits_for(fingerprint_bits, has_default: default_count is not none)
   spec given = counts + [default_count else 0]
   spec has_negative = any count in given { count < 0 }
   claim (fails :negative_count) == has_negative
   claim (fails :too_many_keys) == (not has_negative and given.sum() > 1 << 31)
   claim if succeeds {
-    result == size_for(rank_counts(given), fingerprint_bits, kind, default_count)
+    result == size_for(rank_counts(given), bits, kind, default_count)
   }
 
-  // Weighting adds nothing, and a default adds at most 12 bytes.
+  // Weighting adds nothing, and for the same bits a default adds at most 12 bytes.
   claim if succeeds {
-    result <= size_for(rank_counts(given), fingerprint_bits, :plain, default_count)
-      and result <= size_for(rank_counts(given), fingerprint_bits, kind, none) + 12
+    result <= size_for(rank_counts(given), bits, :plain, default_count)
+      and result <= size_for(rank_counts(given), bits, kind, none) + 12
   }
 
   all_counts = counts + [default_count else 0]
@@ -52,9 +54,10 @@ pub fn saved_size(
     key_count += count
   }
 
+  chosen_bits = bits_for(fingerprint_bits, has_default: default_count is not none)
   by_rank = rank_counts(all_counts)
-  staging = staging_for(by_rank, fingerprint_bits, kind, default_count else 0)
-  row_size = plain_cells_size(key_count, by_rank.size, fingerprint_bits)
+  staging = staging_for(by_rank, chosen_bits, kind, default_count else 0)
+  row_size = plain_cells_size(key_count, by_rank.size, chosen_bits)
   size_with(by_rank.size, Int(body_size_for(staging, row_size)), default_count is not none)
 }
 
