@@ -33,5 +33,6 @@ None.
   - 200,000 / i keys, for i from 1 to 200, take at most 1,100,000 bytes.
 - A default adds at most 12 bytes to a table with the same number of fingerprint bits. Its keys are only left out if that saves at least a byte, and leaving them out doesn't make a plain table say that it's weighted.
 - A table with a default may use more fingerprint bits than I asked for, if that makes it smaller. The reported chance allows for them.
+- Building a plain table of ten million keys with 16 values and no default takes at most 54 bytes for each key beyond the entries, with 0 or 8 fingerprint bits.
 - Loading a table needs no room for a second copy of its cells, and a lookup allocates nothing.
 - A plain table is saved in version 1 of the format, and a weighted one in version 2. One with a default is saved in version 3 or 4. Earlier releases refuse the later versions as unknown. A table that was saved in any of them has to go on loading, with the same answers.

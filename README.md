@@ -122,7 +122,20 @@ In a plain table, a cell has enough bits to number the distinct values, plus the
 | No fingerprints | 5.6 MB | 4.47 | all |
 | 8 fingerprint bits | 16.8 MB | 13.40 | 1 in 256 |
 
-On one core of a server, each of those took 2 to 7 seconds to build, depending on the machine, and 50 bytes of memory for each key beyond the entries themselves. A lookup took 25 to 120 ns, depending on how much of the table was in the cache.
+On one core of a server, each of those took 2 to 7 seconds to build, depending on the machine. A lookup took 25 to 120 ns, depending on how much of the table was in the cache.
+
+## Memory for building
+These are the peaks for ten million keys, in bytes for each key, beyond the entries and their keys:
+
+| Build | Values | Fingerprint bits | Bytes for each key |
+|-|-|-|-|
+| Plain | 16, equally common | 0 | 52 |
+| | | 8 | 53 |
+| Weighted | 5, split 90/6/2/1/1 percent | 8 | 65 |
+| Either kind, with a default that 90% of the keys have | The same | 8 | 29 |
+| Either kind, with a default that 1% have | The same | 8 | 65 |
+
+A default that no entry has takes no more than the same bits without it. With 32 bits in place of 8, add about 4 bytes for each key. Very many distinct values take more too: with one for each key and 8 bits, it was 64 bytes plain and 84 weighted. The figures are for `stet build` or a release, and under `stet run` a build took up to 8 bytes more.
 
 ## What's proved and what's tested
 **Proved of `build`,** for any entries and seeds, for both kinds, and with or without a default:
@@ -157,9 +170,10 @@ Damage to several bytes is left to the checksum, which misses about one accident
 - How much room a default saves, and that with `f` fingerprint bits at most about one stranger in 2^f gets anything else. Without fingerprints, it may be that no stranger gets the default.
 - That leaving out the bits gives the very same table as asking for 8 with a default, or 0 without. The proofs cover its size.
 - That a build without a default gives the same bytes as earlier releases did, for one table of each kind.
+- How much memory building takes.
 - That every byte of a long key counts.
 - That `bits_per_key` divides the size by the keys, and that unknown keys are accepted as often as the estimate says.
 - That tables saved in version 1 of the format keep their answers. The tests have two such tables, of 3 keys and 20,000, and compare the package with a separate reader of the format. They compare the choice of cells in layouts of up to 2^32 cells. Version 2 has one such table, and a separate reader too. Version 4 has one of each kind, and version 3 is compared with version 1.
 - That `from_bytes` takes no memory for a second copy of the cells, and only 8 bytes for each distinct value and up to 32 for each stage. If you use the list of bytes again afterward, Stet copies it for you first.
 
-test/ten_million.stet, test/weighted.stet and test/defaults.stet run the package at full size, and test/stalls.stet counts stalls in large tables.
+test/ten_million.stet, test/weighted.stet and test/defaults.stet run the package at full size, and test/stalls.stet counts stalls in large tables. test/memory.sh measures the memory for building.

@@ -273,7 +273,7 @@ fn table_for(
 }
 
 fn plain_table(
-  hashed: [Hashed],
+  take hashed: List<Hashed>,
   codes: [u32],
   values: [Int],
   seed: u64,
@@ -301,6 +301,11 @@ fn plain_table(
   }
 
   equations = equations_for(hashed, codes)
+
+  // Peeling is when a build takes the most memory, so the hashes are freed first.
+  spec items = hashed
+  _ = take hashed
+
   layout = Layout.for_keys(equations.size)
   cells = try peeling.solve(equations, layout, code_width(values.size) + fingerprint_bits)
   built = Table {
@@ -311,11 +316,11 @@ fn plain_table(
     default,
   }
 
-  proof has_plain_size(built, count_by_code(hashed, codes, values.size), fingerprint_bits)
-  prove every k in 0..hashed.size {
-    built.value_for(hashed[k].hash) == values[codes[hashed[k].position]]
+  proof has_plain_size(built, count_by_code(items, codes, values.size), fingerprint_bits)
+  prove every k in 0..items.size {
+    built.value_for(items[k].hash) == values[codes[items[k].position]]
   } by {
-    code_is_read(built, equations[k], codes[hashed[k].position])
+    code_is_read(built, equations[k], codes[items[k].position])
   }
 
   built

@@ -4,7 +4,7 @@ part of keyless
 
 // Builds a single row if stages would save nothing. Returns none if the seed stalls.
 fn smaller_table(
-  hashed: [Hashed],
+  take hashed: List<Hashed>,
   codes: [u32],
   values: [Int],
   seed: u64,
@@ -36,10 +36,14 @@ fn smaller_table(
   first = if staging.is_sifted { default?.value } else { none }
   (by_rank, rank_of) = rank_values(values, counts, first)
   ranked = hashed.map(item => Ranked { hash: item.hash, rank: rank_of[codes[item.position]] })
+
+  // As in `plain_table`, the hashes are freed before peeling.
+  _ = take hashed
+
   staged = try cascade.solve(ranked, staging.plan)
   Table {
     seed,
-    key_count: hashed.size,
+    key_count: ranked.size,
     values: by_rank,
     body: :staged(staging.kind, staged),
     default,
