@@ -102,7 +102,14 @@ A release from before defaults refuses such a table with `:unknown_version(3)` o
 ## Choosing seeds
 Up to a billion keys, fewer than one seed in ten stalls, so eight different ones are plenty. Near the limit of 2^31 it's about one in eight, because two keys may share a 64-bit hash. A table that's weighted, or leaves out its default's keys, is peeled in stages, and each stage gets four tries with a seed, so its seeds hardly ever stall unless two keys do share a hash.
 
-Fixed seeds give the same table from the same entries. **But if other people choose the keys that you build with or look up, use seeds that they can't guess:**
+Fixed seeds give the same table from the same entries **in the same order.** In another order, the keys have the same values and the table has the same size, but most of its saved bytes may differ. So if you compare saved tables to see whether anything has changed, sort the entries first, which ensures the same order:
+
+```stet
+entries.sort_by(entry => entry.key)  // `entries` has to be a `var`.
+built = keyless.build(entries, seeds)
+```
+
+**If other people choose the keys that you build with or look up, use seeds that they can't guess:**
 
 ```stet
 seeds = List.filled_by(8, _ => Random.bytes(8).load_le64(0))
@@ -170,6 +177,7 @@ Damage to several bytes is left to the checksum, which misses about one accident
 - How much room a default saves, and that with `f` fingerprint bits at most about one stranger in 2^f gets anything else. Without fingerprints, it may be that no stranger gets the default.
 - That leaving out the bits gives the very same table as asking for 8 with a default, or 0 without. The proofs cover its size.
 - That a build without a default gives the same bytes as earlier releases did, for one table of each kind.
+- That sorted entries give the same bytes, whatever order they were in.
 - How much memory building takes.
 - That every byte of a long key counts.
 - That `bits_per_key` divides the size by the keys, and that unknown keys are accepted as often as the estimate says.

@@ -806,3 +806,21 @@ test "leaving out the bits is asking for 8 with a default, and for 0 without" (
   expect built == build(entries, seeds, if default is none { 0 } else { 8 }, kind, default)
   expect built.to_bytes().size == saved_size(counts, kind: kind, default_count: default_count)
 }
+
+test "sorted entries give the same bytes, whatever order they were in" (
+  scales: Scales,
+  bits: FingerprintBits?,
+  seed: u64,
+) {
+  counts = counts_of(scales)
+  names = numbered("name", counts.sum())
+  entries = entries_with(names, counts)
+  var shuffled = entries + entries[entries.size / 2..], rng = random.new(seed)
+  rng.shuffle(edit shuffled)
+
+  kind = each(Kind.all)
+  default: Int? = each(none, 0)
+  first = build(entries.sorted_by(entry => entry.key), some_seeds, bits, kind, default)
+  second = build(shuffled.sorted_by(entry => entry.key), some_seeds, bits, kind, default)
+  expect first.to_bytes() == second.to_bytes()
+}

@@ -4,7 +4,9 @@
 import keyless { Entry, Kind, Table }
 
 fn main() {
-  entries = [Entry { key: "heron", value: 1 }, Entry { key: "otter", value: 2 }]
+  var entries = [Entry { key: "heron", value: 1 }, Entry { key: "otter", value: 2 }]
+  entries.sort_by(entry => entry.key)
+
   seeds = List.filled_by(8, _ => Random.bytes(8).load_le64(0))
   bits = Random.below(33)
   kind = Kind.all[Random.below(Kind.all.size)]
