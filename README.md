@@ -22,7 +22,7 @@ fn main() {
 }
 ```
 
-That prints `otter: 2` and `teapot: unknown`. demo/main.stet is a longer example.
+That prints `otter: 2` and `teapot: unknown`. demo/main.stet is a longer example. Your first `stet release` takes about a minute, since it proves some of the package's claims again.
 
 | Call | What it does |
 |-|-|
@@ -119,6 +119,8 @@ Someone who knows your seeds can do two things, even without the table. Neither 
 - They can make `build` fail, by adding two keys for each seed that point to the same three cells. For a table of stages, they can add more keys with a common value, or the default, than it has room to tell from the others.
 - They can pick unknown keys that are accepted far more often than the estimate says. With 1,000 keys and 16 fingerprint bits, it was 1 in 100, and not 1 in 65,536.
 
+**Tables with the same seed tend to accept the same strangers, so their chances can't be multiplied.** A plain table of 400,000 names with 8 bits accepted 1,183 of 500,000 strangers. After one name was changed, 690 of those got in again with the same seeds, and 2 with others. Use new seeds for each table where that matters, as when a stranger has to get past two tables, or shouldn't get in again after a rebuild. New seeds change the saved bytes, even if the entries are the same.
+
 ## Choosing fingerprint bits
 **Without fingerprints, most or all unknown keys get a value.** With `f` bits, from 0 to 32, at most about one in 2^f does. That doesn't hold against someone who has the table or knows its seed, since they can search for keys that it accepts.
 
@@ -178,7 +180,9 @@ Damage to several bytes is left to the checksum, which misses about one accident
 - That leaving out the bits gives the very same table as asking for 8 with a default, or 0 without. The proofs cover its size.
 - That a build without a default gives the same bytes as earlier releases did, for one table of each kind.
 - That sorted entries give the same bytes, whatever order they were in.
+- That tables with different seeds accept different strangers.
 - How much memory building takes.
+- That a program that uses the package can be released. test/release_*.sh each release one in a new project, with no cache: the first example above, one with a weighted table and a default, and one that makes every call.
 - That every byte of a long key counts.
 - That `bits_per_key` divides the size by the keys, and that unknown keys are accepted as often as the estimate says.
 - That tables saved in version 1 of the format keep their answers. The tests have two such tables, of 3 keys and 20,000, and compare the package with a separate reader of the format. They compare the choice of cells in layouts of up to 2^32 cells. Version 2 has one such table, and a separate reader too. Version 4 has one of each kind, and version 3 is compared with version 1.

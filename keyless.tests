@@ -824,3 +824,17 @@ test "sorted entries give the same bytes, whatever order they were in" (
   second = build(shuffled.sorted_by(entry => entry.key), some_seeds, bits, kind, default)
   expect first.to_bytes() == second.to_bytes()
 }
+
+test "the chances of two tables with different seeds can be multiplied" {
+  names = numbered("name", 5000)
+  entries = entries_with(names, [4500, 300, 100, 100])
+  kind = each(Kind.all)
+  default: Int? = each(none, 0)
+  first = build(entries, some_seeds, 2, kind, default)
+  second = build(entries, some_seeds.map(seed => seed + 8), 2, kind, default)
+
+  in_both = numbered("stranger", 50_000)
+    .count(name => first.get(name) != default and second.get(name) != default)
+  expected = 50_000.0 * first.false_accept_chance() * second.false_accept_chance()
+  expect (F64(in_both) - expected).abs() <= 4.0 * expected.sqrt()
+}
