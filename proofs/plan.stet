@@ -28,6 +28,8 @@ proof fn stays_complete(stages: [Stage], sieve_size: Int, others: [Stage], value
   claim is_complete(stages, value_count + 1)
 
   has_one_more_rank(stages, sieve_size, others, stages.size)
+
+  // Each stage after the sieve is entered with the ranks that it had, and one for the default.
   prove every at in sieve_size..stages.size {
     count_ranks(stages[..at]) == count_ranks(others[..at - sieve_size]) + 1
   }
