@@ -204,6 +204,8 @@ pub fn build(
 
 // Without fingerprints it may be that no stranger gets the default, so a default comes with some.
 internal fn bits_for(asked: FingerprintBits?, has_default: Bool) -> FingerprintBits {
+  claim if asked is some(bits) { result == bits }
+
   asked else if has_default { 8 } else { 0 }
 }
 
