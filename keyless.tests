@@ -1,18 +1,13 @@
 import codec
 import random
 import sim
+import ./helpers {
+  Scale, Scales, counts_of, entries_of, entries_with, expect_likely, numbered, or_loaded,
+  some_seeds,
+}
 import ./plain
 import ./version_1
 import ./version_2
-
-const some_seeds: List<u64> = [1, 2, 3, 4, 5, 6, 7, 8]
-
-fn numbered(prefix: Str, count: Size) -> List<Text> { List.filled_by(count, i => "{prefix} {i}") }
-
-// The values go round 0, 1, … value_count - 1.
-fn entries_of(names: [Text], value_count: Int) -> List<Entry> {
-  List.filled_by(names.size, i => Entry { key: names[i], value: i % value_count })
-}
 
 test "each key returns its own value" {
   entries = [
@@ -122,9 +117,8 @@ test "strangers are accepted as often as the table says" {
   built = build(entries_of(names, value_count), some_seeds, bits)
   expect (built.false_accept_chance() / chance - 1.0).abs() < 0.00001
 
-  accepted = F64(numbered("stranger", 50_000).count(name => built.get(name) is not none))
-  deviation = (50_000.0 * chance * (1.0 - chance)).sqrt()
-  expect (accepted - 50_000.0 * chance).abs() <= 4.0 * deviation
+  accepted = numbered("stranger", 50_000).count(name => built.get(name) is not none)
+  expect_likely(accepted, 50_000, chance)
 }
 
 // This is too rare to count. But with a billion keys, it adds a quarter to what 32 bits let in.
@@ -190,23 +184,19 @@ test "a table of no keys has no finite size for each" {
   expect build([], some_seeds).bits_per_key() == F64.infinity()
 }
 
-fn saved_sample() -> List<u8> {
+fn plain_sample() -> List<u8> {
   build(entries_of(numbered("name", 9), 3), some_seeds, 5).to_bytes()
 }
 
-// It has a stage of each role.
-fn weighted_sample() -> List<u8> {
-  build(entries_with(numbered("name", 600), [594, 3, 3]), some_seeds, 1, :weighted).to_bytes()
-}
-
-fn default_sample(kind: Kind, default: Int) -> List<u8> {
+// If it's weighted and has no default, it has a stage of each role.
+fn uneven_sample(kind: Kind, default: Int? = none) -> List<u8> {
   names = numbered("name", 600)
   build(entries_with(names, [594, 3, 3]), some_seeds, 1, kind, default).to_bytes()
 }
 
 fn samples() -> List<List<u8>> {
-  [saved_sample(), weighted_sample()]
-    + Kind.all.flat_map(kind => [-7, 0].map(default => default_sample(kind, default)))
+  [plain_sample(), uneven_sample(:weighted)]
+    + Kind.all.flat_map(kind => [-7, 0].map(default => uneven_sample(kind, default)))
 }
 
 test "any flipped bit is refused" {
@@ -235,13 +225,13 @@ fn with_checksum_mended(take bytes: List<u8>) -> List<u8> {
 }
 
 test "an impossible header is refused, even with the right checksum" {
-  var bytes = saved_sample()
+  var bytes = plain_sample()
   bytes.store_le32(each(14, 18, 22, 26), each(0, 0xffff_ffff))
   expect Table.from_bytes(with_checksum_mended(bytes)) fails :damaged
 }
 
 test "an impossible weighted table is refused, even with the right checksum" {
-  var bytes = weighted_sample()
+  var bytes = uneven_sample(:weighted)
   expect Table.from_bytes(bytes).kind() == :weighted
 
   // Its stages are a fingerprint, a filter and two digits.
@@ -269,7 +259,7 @@ test "an impossible weighted table is refused, even with the right checksum" {
 }
 
 test "cells that are too narrow for the values' codes are refused" {
-  var bytes = saved_sample()
+  var bytes = plain_sample()
   bytes[5] = 0
   bytes.remove_range(header_size + 3 * value_size, bytes.size - checksum_size)
   expect Table.from_bytes(with_checksum_mended(bytes)) fails :damaged
@@ -328,16 +318,6 @@ test "what's saved today is read rightly by a device that knows version 1" (
   for name in numbered("stranger", 100) { expect version_1.get(saved, name) == built.get(name) }
 }
 
-// The value at each position has that many of the names.
-fn entries_with(names: [Text], counts: [Int]) -> List<Entry> {
-  var entries = List<Entry>()
-  for value, count in counts {
-    for _ in 0..count { entries.push(Entry { key: names[entries.size], value }) }
-  }
-
-  entries
-}
-
 fn zipf_counts(largest: Int) -> List<Int> { List.filled_by(200, i => largest / (i + 1)) }
 
 const five_categories: List<Int> = [9_000_000, 600_000, 200_000, 100_000, 100_000]
@@ -383,12 +363,6 @@ test "a size is told for as many keys as a table can have" {
   bits = each(0, 32)
   expect saved_size(counts, bits, :weighted) < saved_size(counts, bits)
 }
-
-// Each count is zero or a power of two, so that some are far larger than others.
-type Scale = Int where 0 <= it <= 11
-type Scales = List<Scale> where it.size <= 12
-
-fn counts_of(scales: Scales) -> List<Int> { scales.map(scale => (1 << scale) / 2) }
 
 test "the size that's told is the size that's saved" (scales: Scales, bits: FingerprintBits) {
   counts = counts_of(scales)
@@ -486,8 +460,7 @@ test "strangers are accepted by a weighted table as often as it says, and get on
   expect built.bits_per_key() == F64(built.to_bytes().size * 8) / 5000.0
 
   answers = numbered("stranger", 50_000).filter_map(name => built.get(name))
-  deviation = (50_000.0 * chance * (1.0 - chance)).sqrt()
-  expect (F64(answers.size) - 50_000.0 * chance).abs() <= 4.0 * deviation
+  expect_likely(answers.size, 50_000, chance)
   expect answers.all(value => 0 <= value < 5)
 }
 
@@ -541,30 +514,25 @@ test "a weighted table is built byte for byte as it was before there were defaul
 }
 
 test "a weighted table says that it's in a version that earlier releases don't know" {
-  var bytes = weighted_sample()
+  var bytes = uneven_sample(:weighted)
   expect bytes[..5] == "KEYL".bytes + [2]
 
   bytes[4] = 5
   expect Table.from_bytes(with_checksum_mended(bytes)) fails :unknown_version(5)
 }
 
-// A test that calls this runs with the table as it is, and again after saving and loading it.
-fn Table.or_loaded(self) -> Table {
-  if each(false, true) { Table.from_bytes(@to_bytes()) } else { self }
-}
-
 test "a lookup that would return nothing returns the default" {
   entries = [Entry { key: "heron", value: 1 }, Entry { key: "otter", value: 2 }]
   kind = each(Kind.all)
   default: Int? = each(none, 0, Int.min_value(), Int.max_value())
-  built = build(entries, some_seeds, 32, kind, default).or_loaded()
+  built = or_loaded(build(entries, some_seeds, 32, kind, default))
   expect built.get("heron") == 1 and built.get("otter") == 2
   expect built.get("teapot") == default and built.get("") == default
   expect built.default_value() == default
 }
 
 test "a table of no keys gives every key its default" (key: List<u8>) {
-  built = build([], some_seeds, each(0, 8), each(Kind.all), default: -7).or_loaded()
+  built = or_loaded(build([], some_seeds, each(0, 8), each(Kind.all), default: -7))
   expect built.get(key) == -7 and built.false_accept_chance() == 0.0
 }
 
@@ -585,16 +553,14 @@ fn expect_true_chance(built: Table, stranger_count: Size) {
     others += Int(answer != built.default_value())
   }
 
-  chance = built.false_accept_chance()
-  expected = F64(stranger_count) * chance
-  expect (F64(others) - expected).abs() <= 4.0 * (expected * (1.0 - chance)).sqrt()
+  expect_likely(others, stranger_count, built.false_accept_chance())
 }
 
 test "strangers get a default that no entry has as often as the table says" {
   set_time_limit(120s)
   names = numbered("name", 100_000)
   entries = entries_with(names, [0, 25_000, 25_000, 25_000, 25_000])
-  built = build(entries, some_seeds, 8, each(Kind.all), default: 0).or_loaded()
+  built = or_loaded(build(entries, some_seeds, 8, each(Kind.all), default: 0))
   expect entries.all(entry => built.get(entry.key) == entry.value)
   expect built.false_accept_chance() <= 0.004
   expect_true_chance(built, 2_000_000)
@@ -613,27 +579,26 @@ test "strangers get the default as often as the table says, however many entries
 test "the estimate doesn't count a stranger that has the hash of a key with the default" {
   names = numbered("name", 1 << 15)
   entries = entries_with(names, [1 << 14, 1 << 14])
-  built = build(entries, some_seeds, 32, each(Kind.all), default: 0).or_loaded()
+  built = or_loaded(build(entries, some_seeds, 32, each(Kind.all), default: 0))
   beyond_fingerprint = built.false_accept_chance() - 2.0.powi(-32)
   expect (beyond_fingerprint / 2.0.powi(-50) - 1.0).abs() < 0.00001
 }
 
 test "a default is saved before the checksum, in a version that earlier releases don't know" {
-  names = numbered("name", 600)
   (kind, version) = each((Kind.plain, u8(3)), (Kind.weighted, u8(4)))
-  var expected = build(entries_with(names, [594, 3, 3]), some_seeds, 1, kind).to_bytes()
+  var expected = uneven_sample(kind)
   expected[4] = version
   expected.truncate(expected.size - 4)
   expected.extend(try codec.from_hex("f9ffffffffffffff" + "00000000" + "00000000"))
-  expect default_sample(kind, -7) == with_checksum_mended(expected)
+  expect uneven_sample(kind, -7) == with_checksum_mended(expected)
 }
 
 test "a default that's missing or has too many keys is refused, even with the right checksum" {
-  var missing = each(build([], some_seeds).to_bytes(), saved_sample(), weighted_sample())
+  var missing = each(build([], some_seeds).to_bytes(), plain_sample(), uneven_sample(:weighted))
   missing[4] += 2
   expect Table.from_bytes(with_checksum_mended(missing)) fails :damaged
 
-  var too_many = default_sample(each(Kind.all), -7)
+  var too_many = uneven_sample(each(Kind.all), -7)
   too_many.store_le32(too_many.size - 8, each(601, 0xffff_ffff))
   expect Table.from_bytes(with_checksum_mended(too_many)) fails :damaged
 }
@@ -663,7 +628,7 @@ test "with a default, each key returns its value, and the size is the one that's
 test "if every key has the default, the table takes next to no room" {
   names = numbered("name", 1000)
   entries = names.map(name => Entry { key: name, value: 5 })
-  built = build(entries, some_seeds, 8, each(Kind.all), default: 5).or_loaded()
+  built = or_loaded(build(entries, some_seeds, 8, each(Kind.all), default: 5))
   expect (names + numbered("stranger", 1000)).all(name => built.get(name) == 5)
   expect built.key_count == 1000 and built.to_bytes().size <= 100
   expect built.false_accept_chance() == 0.0
@@ -673,7 +638,7 @@ test "keys that have the default pay for no fingerprints, and are still counted"
   names = numbered("name", 100_000)
   entries = entries_with(names, [99_000, 1000])
   kind = each(Kind.all)
-  built = build(entries, some_seeds, 32, kind, default: 0).or_loaded()
+  built = or_loaded(build(entries, some_seeds, 32, kind, default: 0))
   size = built.to_bytes().size
   expect size <= 6000 and size == saved_size([1000], 32, kind, default_count: 99_000)
   expect built.key_count == 100_000 and built.bits_per_key() == F64(size * 8) / 100_000.0
@@ -687,7 +652,7 @@ test "a key that has the default returns it, even if the fingerprints would let 
   dropped = build(entries[9000..], some_seeds, bits, kind, default: 0)
   expect entries.any(entry => dropped.get(entry.key) != entry.value)
 
-  built = build(entries, some_seeds, bits, kind, default: 0).or_loaded()
+  built = or_loaded(build(entries, some_seeds, bits, kind, default: 0))
   expect entries.all(entry => built.get(entry.key) == entry.value)
 }
 
@@ -716,7 +681,7 @@ test "a table that sifts out its default is only weighted if that's asked for an
   names = numbered("name", 10_000)
   uneven = entries_with(names, [8000, 1990, 10])
   for kind in Kind.all {
-    expect build(uneven, some_seeds, 8, kind, default: 0).or_loaded().kind() == kind
+    expect or_loaded(build(uneven, some_seeds, 8, kind, default: 0)).kind() == kind
   }
 
   even = entries_with(names, [8000, 1000, 1000])
@@ -835,6 +800,5 @@ test "the chances of two tables with different seeds can be multiplied" {
 
   in_both = numbered("stranger", 50_000)
     .count(name => first.get(name) != default and second.get(name) != default)
-  expected = 50_000.0 * first.false_accept_chance() * second.false_accept_chance()
-  expect (F64(in_both) - expected).abs() <= 4.0 * expected.sqrt()
+  expect_likely(in_both, 50_000, first.false_accept_chance() * second.false_accept_chance())
 }
