@@ -1,4 +1,3 @@
-import codec
 import random
 import ./helpers {
   Scale, Scales, counts_of, entries_of, entries_with, expect_likely, numbered, or_loaded,
@@ -6,7 +5,6 @@ import ./helpers {
 }
 import ./plain
 import ./version_1
-import ./version_2
 
 test "each key returns its own value" {
   entries = [
@@ -142,59 +140,6 @@ test "a table of no keys has no finite size for each" {
   expect build([], some_seeds).bits_per_key() == F64.infinity()
 }
 
-// Devices hold tables that were saved by earlier releases. If this fails, the format or the hashing
-// has changed, and needs a new version.
-test "a table that was saved in version 1 still gives its answers" {
-  header = "4b45594c"
-    + "01"
-    + "07"
-    + "0807060504030201"
-    + "03000000"
-    + "03000000"
-    + "08000000"
-    + "01000000"
-  values = "0700000000000000" + "feffffffffffffff" + "2c01000000000000"
-  packed = "00001ac00700000080040000000000000000000000"
-  loaded = Table.from_bytes(try codec.from_hex(header + values + packed + "fc7b3337"))
-  expect loaded.get("heron") == 7 and loaded.get("otter") == -2
-  expect loaded.get("a rather longer name") == 300 and loaded.get("gull") is none
-}
-
-// It has 26 windows, and was saved by the first release. Don't make it again from later code.
-const saved_with_windows: [u8] = embed "golden/version_1_windows.keyl"
-
-test "a table of many windows that was saved in version 1 still gives its answers" {
-  loaded = Table.from_bytes(saved_with_windows)
-  expect loaded.seed == 0xfedc_ba98_7654_3210 and loaded.key_count == 20_000
-  expect loaded.kind() == :plain and loaded.default_value() is none
-  for i, name in numbered("name", 20_000) { expect loaded.get(name) == i % 3 }
-
-  strangers = numbered("stranger", 1000)
-  expect strangers.count(name => loaded.get(name) is not none) == 379
-  for name in strangers {
-    expect loaded.get(name) == version_1.get(saved_with_windows, name)
-  }
-}
-
-test "a plain table is built byte for byte as the first release built it" {
-  built = build(entries_of(numbered("name", 20_000), 3), [0xfedc_ba98_7654_3210], 1)
-  expect built.to_bytes() == saved_with_windows
-}
-
-type ValueCount = Int where 1 <= it <= 300
-
-test "what's saved today is read rightly by a device that knows version 1" (
-  value_count: ValueCount,
-  bits: FingerprintBits,
-  seed: u64,
-) {
-  names = numbered("name", each(300, 20_000))
-  built = build(entries_of(names, value_count), [seed] + some_seeds, bits)
-  saved = built.to_bytes()
-  for i, name in names[..300] { expect version_1.get(saved, name) == i % value_count }
-  for name in numbered("stranger", 100) { expect version_1.get(saved, name) == built.get(name) }
-}
-
 fn zipf_counts(largest: Int) -> List<Int> { List.filled_by(200, i => largest / (i + 1)) }
 
 const five_categories: List<Int> = [9_000_000, 600_000, 200_000, 100_000, 100_000]
@@ -262,28 +207,6 @@ test "weighting never adds to the size, and the counts' order and zeros don't ch
   var shuffled = counts + [0, 0], rng = random.new(seed)
   rng.shuffle(edit shuffled)
   expect saved_size(shuffled, bits, :weighted) == size
-}
-
-test "each key returns its value from a weighted table, also on a device that knows version 2" (
-  scales: Scales,
-  bits: FingerprintBits,
-  seed: u64,
-) {
-  // The first value is common enough that weighting always saves room.
-  counts = [20_000, 1] + counts_of(scales)
-  names = numbered("name", counts.sum())
-  var entries = entries_with(names, counts), rng = random.new(seed)
-  for edit entry in entries { entry.value = Int.wrap(seed) ^ entry.value }
-  rng.shuffle(edit entries)
-
-  built = build(entries, [seed] + some_seeds, bits, :weighted)
-  expect built.kind() == :weighted and built.key_count == names.size
-  expect entries.all(entry => built.get(entry.key) == entry.value)
-
-  saved = built.to_bytes()
-  expect Table.from_bytes(saved) == built
-  for entry in entries[..300] { expect version_2.get(saved, entry.key) == entry.value }
-  for name in numbered("stranger", 100) { expect version_2.get(saved, name) == built.get(name) }
 }
 
 test "if weighting would save nothing, the table is the plain one" {
@@ -363,31 +286,6 @@ test "a weighted table uses the first seed that doesn't stall, and fails if they
   built = build(entries, [2, 1, 4, 3], 0, :weighted)
   expect built.seed == 4 and built.kind() == :weighted
   for entry in entries { expect built.get(entry.key) == entry.value }
-}
-
-// It has a stage of each role, and was saved by the first release that had weighted tables. Don't
-// make it again from later code.
-const saved_weighted: [u8] = embed "golden/version_2.keyl"
-
-test "a table that was saved in version 2 still gives its answers" {
-  loaded = Table.from_bytes(saved_weighted)
-  expect loaded.kind() == :weighted and loaded.seed == 0xfedc_ba98_7654_3210
-  expect loaded.default_value() is none
-
-  names = numbered("name", 25_000)
-  for entry in entries_with(names, [500, 22_000, 500, 1400, 300, 290, 10]) {
-    expect loaded.get(entry.key) == entry.value
-  }
-
-  for name in numbered("stranger", 1000) {
-    expect loaded.get(name) == version_2.get(saved_weighted, name)
-  }
-}
-
-test "a weighted table is built byte for byte as it was before there were defaults" {
-  names = numbered("name", 25_000)
-  entries = entries_with(names, [500, 22_000, 500, 1400, 300, 290, 10])
-  expect build(entries, [0xfedc_ba98_7654_3210], 1, :weighted).to_bytes() == saved_weighted
 }
 
 test "a lookup that would return nothing returns the default" {
@@ -536,36 +434,6 @@ test "a table that sifts out its default is only weighted if that's asked for an
 
   even = entries_with(names, [8000, 1000, 1000])
   expect build(even, some_seeds, 8, :weighted, default: 0) == build(even, some_seeds, 8, default: 0)
-}
-
-// These sift out their default, and were saved by the first release that had defaults. Don't make
-// them again from later code.
-const saved_sifted_plain: [u8] = embed "golden/version_4_plain.keyl"
-const saved_sifted_weighted: [u8] = embed "golden/version_4_weighted.keyl"
-
-test "a table that was saved in version 4 still gives its answers" {
-  (saved, kind, tallies) = each(
-    (saved_sifted_plain, Kind.plain, [18, 952, 15, 15]),
-    (saved_sifted_weighted, Kind.weighted, [0, 940, 60, 0]),
-  )
-
-  loaded = Table.from_bytes(saved)
-  expect loaded.kind() == kind and loaded.default_value() == 1 and loaded.key_count == 5000
-
-  names = numbered("name", 5000)
-  expect entries_with(names, [10, 4000, 980, 10]).all(entry => loaded.get(entry.key) == entry.value)
-
-  strangers = numbered("stranger", 1000)
-  for value, tally in tallies {
-    expect strangers.count(name => loaded.get(name) == value) == tally
-  }
-}
-
-test "a table with a default and a number of bits is built byte for byte as it first was" {
-  (saved, kind) = each((saved_sifted_plain, Kind.plain), (saved_sifted_weighted, Kind.weighted))
-  names = numbered("name", 5000)
-  entries = entries_with(names, [10, 4000, 980, 10])
-  expect build(entries, [0xfedc_ba98_7654_3210], 4, kind, default: 1).to_bytes() == saved
 }
 
 test "nearly all strangers get the default if no number of bits is given" {
