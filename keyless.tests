@@ -1,9 +1,14 @@
+// What `build` gives and refuses. The other subjects are in sizing.tests, strangers.tests,
+// saving.tests and releases.tests.
+
 import random
 import ./helpers {
   Scale, Scales, counts_of, entries_of, entries_with, numbered, or_loaded, some_seeds,
 }
 import ./plain
 import ./version_1
+
+// ---- Known keys
 
 test "each key returns its own value" {
   entries = [
@@ -46,6 +51,77 @@ test "long keys that differ in just one byte each get their own value" {
   }
 }
 
+test "a key that has the default returns it, even if the fingerprints would let it in" {
+  names = numbered("name", 10_000)
+  entries = entries_with(names, [9000, 600, 200, 200])
+  (bits, kind) = (each(0, 1, 8), each(Kind.all))
+  dropped = build(entries[9000..], some_seeds, bits, kind, default: 0)
+  expect entries.any(entry => dropped.get(entry.key) != entry.value)
+
+  built = or_loaded(build(entries, some_seeds, bits, kind, default: 0))
+  expect entries.all(entry => built.get(entry.key) == entry.value)
+}
+
+// ---- Repeats, order and conflicts
+
+test "a repeated entry counts once" {
+  names = numbered("name", 50)
+  entries = entries_of(names, 3)
+  expect build(entries.repeat(each(2, 3, 300)), some_seeds) == build(entries, some_seeds)
+}
+
+test "sorted entries give the same bytes, whatever order they were in" (
+  scales: Scales,
+  bits: FingerprintBits?,
+  seed: u64,
+) {
+  counts = counts_of(scales)
+  names = numbered("name", counts.sum())
+  entries = entries_with(names, counts)
+  var shuffled = entries + entries[entries.size / 2..], rng = random.new(seed)
+  rng.shuffle(edit shuffled)
+
+  kind = each(Kind.all)
+  default: Int? = each(none, 0)
+  first = build(entries.sorted_by(entry => entry.key), some_seeds, bits, kind, default)
+  second = build(shuffled.sorted_by(entry => entry.key), some_seeds, bits, kind, default)
+  expect first.to_bytes() == second.to_bytes()
+}
+
+test "a key with two values is refused, and the failure says where" {
+  names = numbered("name", 1000)
+  entries = entries_of(names, 3) + [Entry { key: "name 7", value: 2 }]
+  expect build(entries, some_seeds) fails :conflict(Conflict { first: 7, second: 1000 })
+  expect "{BuildError.conflict(Conflict { first: 7, second: 1000 })}"
+    == "entries 7 and 1000 have the same key but different values"
+}
+
+test "a conflict is reported even if the only seed would stall" {
+  names = numbered("name", 30)
+  bad = List.filled_by(200, i => u64(i)).filter(seed => plain_stalls(names, seed))
+  entries = entries_of(names, 3) + [Entry { key: "name 0", value: 1 }]
+  expect build(entries, bad[..1]) fails :conflict(Conflict { first: 0, second: 30 })
+}
+
+test "a weighted build reports a conflict as a plain one does" {
+  entries = [("a", 1), ("b", 1), ("c", 2), ("b", 2)].map(((key, value)) => Entry { key, value })
+  expect build(entries, some_seeds, 0, :weighted) fails :conflict(Conflict { first: 1, second: 3 })
+}
+
+test "a key that has both the default and another value is refused" {
+  names = numbered("name", 1000)
+  entries = entries_with(names, [990, 10]) + [Entry { key: "name 7", value: 1 }]
+  expect build(entries, some_seeds, 8, each(Kind.all), default: each(0, 1)) fails :conflict(
+    Conflict { first: 7, second: 1000 }
+  )
+}
+
+// ---- Seeds
+
+test "it needs a seed" {
+  expect build([Entry { key: "heron", value: 1 }], [], 0, each(Kind.all)) fails :no_seeds
+}
+
 fn plain_stalls(names: [Text], seed: u64) -> Bool {
   layout = Layout.for_keys(names.size)
   not plain.can_peel(names.map(name => layout.cells_of(keys.hash(name, seed))))
@@ -65,50 +141,6 @@ test "it uses the first seed that doesn't stall, and fails if they all do" {
     expect built.seed == seed
     for entry in entries { expect built.get(entry.key) == entry.value }
   }
-}
-
-test "it needs a seed" {
-  expect build([Entry { key: "heron", value: 1 }], [], 0, each(Kind.all)) fails :no_seeds
-}
-
-test "a key with two values is refused, and the failure says where" {
-  names = numbered("name", 1000)
-  entries = entries_of(names, 3) + [Entry { key: "name 7", value: 2 }]
-  expect build(entries, some_seeds) fails :conflict(Conflict { first: 7, second: 1000 })
-  expect "{BuildError.conflict(Conflict { first: 7, second: 1000 })}"
-    == "entries 7 and 1000 have the same key but different values"
-}
-
-test "a conflict is reported even if the only seed would stall" {
-  names = numbered("name", 30)
-  bad = List.filled_by(200, i => u64(i)).filter(seed => plain_stalls(names, seed))
-  entries = entries_of(names, 3) + [Entry { key: "name 0", value: 1 }]
-  expect build(entries, bad[..1]) fails :conflict(Conflict { first: 0, second: 30 })
-}
-
-test "a repeated entry counts once" {
-  names = numbered("name", 50)
-  entries = entries_of(names, 3)
-  expect build(entries.repeat(each(2, 3, 300)), some_seeds) == build(entries, some_seeds)
-}
-
-test "if weighting would save nothing, the table is the plain one" {
-  counts: List<Int> = each([], [1], [500], [5, 1], [600, 400], List.filled(16, 100))
-  names = numbered("name", counts.sum())
-  entries = entries_with(names, counts.reversed())
-  bits = each(0, 8)
-  built = build(entries, some_seeds, bits, :weighted)
-  expect built.kind() == :plain and built == build(entries, some_seeds, bits)
-}
-
-test "a table is plain unless a weighted one is asked for" {
-  names = numbered("name", 1000)
-  expect build(entries_with(names, [990, 10]), some_seeds).kind() == :plain
-}
-
-test "a weighted build reports a conflict as a plain one does" {
-  entries = [("a", 1), ("b", 1), ("c", 2), ("b", 2)].map(((key, value)) => Entry { key, value })
-  expect build(entries, some_seeds, 0, :weighted) fails :conflict(Conflict { first: 1, second: 3 })
 }
 
 // Whether a key gets past the first stage of a table, if that's a filter.
@@ -135,23 +167,20 @@ test "a weighted table uses the first seed that doesn't stall, and fails if they
   for entry in entries { expect built.get(entry.key) == entry.value }
 }
 
-test "a key that has both the default and another value is refused" {
+// ---- Which kind is built
+
+test "a table is plain unless a weighted one is asked for" {
   names = numbered("name", 1000)
-  entries = entries_with(names, [990, 10]) + [Entry { key: "name 7", value: 1 }]
-  expect build(entries, some_seeds, 8, each(Kind.all), default: each(0, 1)) fails :conflict(
-    Conflict { first: 7, second: 1000 }
-  )
+  expect build(entries_with(names, [990, 10]), some_seeds).kind() == :plain
 }
 
-test "a key that has the default returns it, even if the fingerprints would let it in" {
-  names = numbered("name", 10_000)
-  entries = entries_with(names, [9000, 600, 200, 200])
-  (bits, kind) = (each(0, 1, 8), each(Kind.all))
-  dropped = build(entries[9000..], some_seeds, bits, kind, default: 0)
-  expect entries.any(entry => dropped.get(entry.key) != entry.value)
-
-  built = or_loaded(build(entries, some_seeds, bits, kind, default: 0))
-  expect entries.all(entry => built.get(entry.key) == entry.value)
+test "if weighting would save nothing, the table is the plain one" {
+  counts: List<Int> = each([], [1], [500], [5, 1], [600, 400], List.filled(16, 100))
+  names = numbered("name", counts.sum())
+  entries = entries_with(names, counts.reversed())
+  bits = each(0, 8)
+  built = build(entries, some_seeds, bits, :weighted)
+  expect built.kind() == :plain and built == build(entries, some_seeds, bits)
 }
 
 test "a table that sifts out its default is only weighted if that's asked for and saves room" {
@@ -164,6 +193,8 @@ test "a table that sifts out its default is only weighted if that's asked for an
   even = entries_with(names, [8000, 1000, 1000])
   expect build(even, some_seeds, 8, :weighted, default: 0) == build(even, some_seeds, 8, default: 0)
 }
+
+// ---- Leaving out the fingerprint bits
 
 test "a table only gets fingerprints unasked if it has a default and no number is given" {
   entries = [Entry { key: "heron", value: 1 }, Entry { key: "otter", value: 2 }]
@@ -195,22 +226,4 @@ test "leaving out the bits is asking for 8 with a default, and for 0 without" (
   expect default is none or built.false_accept_chance() <= 0.004
   expect built == build(entries, seeds, if default is none { 0 } else { 8 }, kind, default)
   expect built.to_bytes().size == saved_size(counts, kind: kind, default_count: default_count)
-}
-
-test "sorted entries give the same bytes, whatever order they were in" (
-  scales: Scales,
-  bits: FingerprintBits?,
-  seed: u64,
-) {
-  counts = counts_of(scales)
-  names = numbered("name", counts.sum())
-  entries = entries_with(names, counts)
-  var shuffled = entries + entries[entries.size / 2..], rng = random.new(seed)
-  rng.shuffle(edit shuffled)
-
-  kind = each(Kind.all)
-  default: Int? = each(none, 0)
-  first = build(entries.sorted_by(entry => entry.key), some_seeds, bits, kind, default)
-  second = build(shuffled.sorted_by(entry => entry.key), some_seeds, bits, kind, default)
-  expect first.to_bytes() == second.to_bytes()
 }
