@@ -8,6 +8,12 @@ import ./helpers {
 import ./plain
 import ./version_1
 
+// The message that a build fails with, or none if it succeeds.
+fn failure_of(entries: [Entry], seeds: [u64], kind: Kind, default: Int?) -> Text? {
+  _ = build(entries, seeds, kind: kind, default: default) catch e { return "{e}" }
+  none
+}
+
 // ---- Known keys
 
 test "each key returns its own value" {
@@ -116,6 +122,15 @@ test "a key that has both the default and another value is refused" {
   )
 }
 
+test "the earliest conflict is reported, unless there are no seeds" {
+  entries = [("a", 1), ("b", 1), ("b", 2), ("a", 2)].map(((key, value)) => Entry { key, value })
+  kind = each(Kind.all)
+  default: Int? = each(1, none)
+  expect failure_of(entries, [], kind, default) == "no seeds were given for hashing the keys"
+  expect failure_of(entries, some_seeds, kind, default)
+    == "entries 1 and 2 have the same key but different values"
+}
+
 // ---- Seeds
 
 test "it needs a seed" {
@@ -165,6 +180,17 @@ test "a weighted table uses the first seed that doesn't stall, and fails if they
   built = build(entries, [2, 1, 4, 3], 0, :weighted)
   expect built.seed == 4 and built.kind() == :weighted
   for entry in entries { expect built.get(entry.key) == entry.value }
+}
+
+test "a table with a default uses the first seed that doesn't stall, and fails if they all do" {
+  names = numbered("name", 30)
+  entries = entries_of(names, 5)
+  kind = each(Kind.all)
+  expect failure_of(entries, [8, 11], kind, -1)
+    == "peeling stalled with every seed, so try some others"
+
+  built = build(entries, [8, 11, 1, 2], kind: kind, default: -1)
+  expect built.seed == 1 and built.byte_size() == 177 and built.kind() == :plain
 }
 
 // ---- Which kind is built

@@ -4,7 +4,7 @@
 import codec
 import random
 import ./helpers { Scales, counts_of, entries_of, entries_with, numbered, some_seeds }
-import ./keyless { FingerprintBits, Kind, Table, build }
+import ./keyless { Entry, FingerprintBits, Kind, Table, build }
 import ./version_1
 import ./version_2
 
@@ -106,6 +106,21 @@ test "each key returns its value from a weighted table, also on a device that kn
   expect Table.from_bytes(saved) == built
   for entry in entries[..300] { expect version_2.get(saved, entry.key) == entry.value }
   for name in numbered("stranger", 100) { expect version_2.get(saved, name) == built.get(name) }
+}
+
+test "a table in version 3 is built byte for byte as it first was, and still gives its answers" {
+  header = "4b45594c0309010000000000000002000000020000000800000001000000"
+  values = "0100000000000000" + "0200000000000000"
+  packed = "00ce0100000000808a000000000000000000000000000000000000"
+  default = "0000000000000000" + "00000000"
+  saved = try codec.from_hex(header + values + packed + default + "1bf427a0")
+  expect saved.size == 89
+
+  entries = [Entry { key: "heron", value: 1 }, Entry { key: "otter", value: 2 }]
+  expect build(entries, some_seeds, kind: each(Kind.all), default: 0).to_bytes() == saved
+
+  loaded = Table.from_bytes(saved)
+  expect loaded.get("heron") == 1 and loaded.get("otter") == 2 and loaded.get("teapot") == 0
 }
 
 // These sift out their default, and were saved by the first release that had defaults. Don't make

@@ -83,6 +83,18 @@ test "a default is saved before the checksum, in a version that earlier releases
   expect uneven_sample(kind, -7) == with_checksum_mended(expected)
 }
 
+// The message that loading fails with, or none if it succeeds.
+fn load_failure(bytes: [u8]) -> Text? {
+  _ = Table.from_bytes(copy bytes) catch e { return "{e}" }
+  none
+}
+
+test load_failure {
+  ""       => "these bytes aren't a saved table"
+  "KEYL"   => "the saved table is damaged or incomplete"
+  "KEYL\0" => "the table is in version 0 of the format, and only versions 1 to 4 can be read"
+}
+
 test "any flipped bit is refused" {
   saved = each(samples())
   for bit in 0..saved.size * 8 {

@@ -51,6 +51,18 @@ test "no size is told for a negative count, or for too many keys" {
   ) fails :too_many_keys
 }
 
+// The message that `saved_size` fails with, or none if it succeeds.
+fn size_failure(counts: [Int], kind: Kind) -> Text? {
+  _ = saved_size(counts, kind: kind) catch e { return "{e}" }
+  none
+}
+
+test "the failure says why no size is told" {
+  kind = each(Kind.all)
+  expect size_failure([5, -1], kind) == "a value can't have a negative number of keys"
+  expect size_failure([2_147_483_648, 1], kind) == "a table can't have more than 2,147,483,648 keys"
+}
+
 test "the size that's told is the size that's saved" (scales: Scales, bits: FingerprintBits) {
   counts = counts_of(scales)
   names = numbered("name", counts.sum())
@@ -178,4 +190,11 @@ test "bits per key is the size of all that's saved, however long the keys are" {
 
 test "a table of no keys has no finite size for each" {
   expect build([], some_seeds).bits_per_key() == F64.infinity()
+}
+
+test "a table of no keys takes 64 bytes with a default" {
+  kind = each(Kind.all)
+  built = build([], some_seeds, kind: kind, default: -7)
+  expect built.to_bytes().size == 64 and saved_size([], kind: kind, default_count: 0) == 64
+  expect built.kind() == :plain and built.bits_per_key() == F64.infinity()
 }

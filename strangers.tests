@@ -112,6 +112,31 @@ test "nearly all strangers get the default if no number of bits is given" {
   expect saved.size == 1356 and saved == build(entries, some_seeds, 8, kind, default: 0).to_bytes()
 }
 
+// How many of 10,000 strangers get each value, from 0 up.
+fn tally_strangers(built: Table, value_count: Size) -> List<Int> {
+  strangers = numbered("stranger", 10_000)
+  List.filled_by(value_count, value => strangers.count(name => built.get(name) == value))
+}
+
+test "the chance allows for more fingerprint bits than were asked for" {
+  names = numbered("name", 10_000)
+  built = build(entries_with(names, [9000, 1000]), some_seeds, 0, each(Kind.all), default: 0)
+  expect built.to_bytes().size == 940 and built.kind() == :plain
+  expect built.false_accept_chance().to_fixed(4) == "0.0625"
+  expect tally_strangers(built, 2) == [9355, 645]
+}
+
+test "nearly all strangers get the default, even if it's the rarest value" {
+  (kind, size, tallies) =
+    each((Kind.plain, 15_519, [3, 10, 11, 9976]), (Kind.weighted, 13_402, [30, 0, 3, 9967]))
+
+  names = numbered("name", 10_000)
+  entries = entries_with(names, [9000, 600, 300, 100])
+  built = build(entries, some_seeds, kind: kind, default: 3)
+  expect entries.all(entry => built.get(entry.key) == entry.value)
+  expect built.to_bytes().size == size and tally_strangers(built, 4) == tallies
+}
+
 test "the estimate doesn't count a stranger that has the hash of a key with the default" {
   names = numbered("name", 1 << 15)
   entries = entries_with(names, [1 << 14, 1 << 14])
