@@ -4,18 +4,22 @@
 //     animals = keyless.build(entries, seeds: [1, 2, 3, 4, 5, 6, 7, 8])
 //     expect animals.get("otter") == 2
 //
+// This file has `build` and the calls that read a table. The package's other calls are
+// `saved_size`, in sizing.stet, and `Table.to_bytes` and `Table.from_bytes`, in saving.stet.
+//
 // The table lists each distinct value once, and a value's code is its position in that list. Each
 // key's hash points to three cells, whose exclusive-or gives the code of its value, masked by the
 // key's fingerprint. For a stranger the fingerprint doesn't cancel out, which leaves a random code.
 // So each bit that a cell has beyond what the codes need halves the chance that it's in the list.
 //
-// That's a plain table. A weighted one lists its values with the commonest first, and spells out a
-// key's position in that list over several such rows of cells, as plan.stet describes. Either
-// kind may start with rows that sift out the keys that have its default.
+// That's a single row of cells. A table may instead spell out the position over several such rows,
+// called stages, as plan.stet describes. A weighted table uses them to spend fewer bits on its
+// commoner values, and either kind may use them to sift out the keys that have its default.
 
 pub module
 
-part saving, sizing, weighting, proofs/building, proofs/saving, proofs/sizing
+part body, building, saving, sizing, stalling
+part proofs/building, proofs/saving, proofs/sizing
 
 import ./cascade { Cascade, Ranked }
 import ./cells { Cells, Width, packed_size }
@@ -54,37 +58,6 @@ pub type Table {
 
 // The value for keys that would get none, and how many of the table's own keys have it.
 data Default { value: Int, key_count: KeyCount }
-
-// A plain table only has stages if it sifts out its default's keys.
-type Body = row(Row) | staged(Kind, Cascade)
-
-type Row { layout: Layout, cells: Cells } where cells.count == layout.cell_count()
-
-spec fn Body.suits(self, value_count: KeyCount) -> Bool {
-  match self {
-    :row(row) => code_width(value_count) <= row.cells.width
-    :staged(kind, staged) => staged.plan.value_count == rank_count(kind, value_count)
-  }
-}
-
-// A plain table's stages lead to its default, or to any code of the width that the others need.
-fn rank_count(kind: Kind, value_count: KeyCount) -> RankCount {
-  if kind == :plain and value_count > 1 {
-    1 + (1 << code_width(value_count - 1))
-  } else {
-    value_count
-  }
-}
-
-pub fn Table.kind(self) -> Kind {
-  match @body {
-    :row(_) => :plain
-    :staged(kind, _) => kind
-  }
-}
-
-// Returns none if the table was built without a default.
-pub fn Table.default_value(self) -> Int? { @default?.value }
 
 pub type BuildError = conflict(Conflict) | no_seeds | every_seed_stalled | too_many_entries
 
@@ -209,171 +182,6 @@ internal fn bits_for(asked: FingerprintBits?, has_default: Bool) -> FingerprintB
   asked else if has_default { 8 } else { 0 }
 }
 
-// Returns none if the seed stalls.
-fn table_for(
-  entries: [Entry],
-  values: [Int],
-  codes: [u32],
-  seed: u64,
-  fingerprint_bits: FingerprintBits,
-  kind: Kind,
-  default: Int?,
-) -> Table? fails Conflict {
-  proved require entries.size <= max_keys and are_codes(codes, values, entries)
-  proved require are_values_of(values, entries)
-  claim never panics
-  claim terminates
-  claim fails == keys.has_conflict(entries)
-  claim if fails Conflict { first, second } { keys.is_earliest_conflict(entries, first, second) }
-  claim if succeeds and kind == :plain and default is none {
-    (result is none) == has_knot(entries, seed)
-  }
-
-  claim if succeeds and result is some(built) {
-    built.seed == seed
-      and built.default_value() == default
-      and built.key_count == keys.count_keys(entries)
-      and are_values_of(built.values, entries)
-      and every entry in entries { built.value_for(keys.hash(entry.key, seed)) == entry.value }
-  }
-
-  claim if succeeds and result is some(built) and kind == :plain and default is none {
-    built.is_plain_with(fingerprint_bits)
-  }
-
-  claim if succeeds and result is some(built) {
-    built.is_sized_for(entries, fingerprint_bits, kind)
-  }
-
-  hashed = keys.without_repeats(entries, key => keys.hash(key, seed))
-  proof no_more_values_than_keys(values, entries, hashed)
-  spec tallies = count_by_code(hashed, codes, values.size)
-  proof {
-    tallies_are_counts(tallies, values, entries, codes, hashed)
-    if default is some(value) { default_is_counted(value, values, entries, codes, hashed) }
-    same_knots(entries, seed, hashed, equations_for(hashed, codes), Layout.for_keys(hashed.size))
-  }
-
-  counted = default.map(value => Default {
-    value,
-    key_count: hashed.count(item => values[codes[item.position]] == value),
-  })
-
-  built = try if kind == :plain and default is none {
-    plain_table(hashed, codes, values, seed, fingerprint_bits, none)
-  } else {
-    smaller_table(hashed, codes, values, seed, fingerprint_bits, kind, counted)
-  }
-
-  proof {
-    prove keys.is_count_of(counted?.key_count, default, entries)
-    prove built.has_size_for(rank_counts(tallies), entries, fingerprint_bits, kind)
-    same_values(built.values, values, entries)
-  }
-
-  built
-}
-
-fn plain_table(
-  take hashed: List<Hashed>,
-  codes: [u32],
-  values: [Int],
-  seed: u64,
-  fingerprint_bits: FingerprintBits,
-  default: Default?,
-) -> Table? {
-  proved require are_coded(hashed, codes, values.size)
-  proved require every count in count_by_code(hashed, codes, values.size) { count > 0 }
-  proved require if default is some(given) { given.key_count <= hashed.size }
-  claim never panics
-  claim terminates
-  claim (result is none)
-    == peeling.has_knot(equations_for(hashed, codes), Layout.for_keys(hashed.size))
-  claim if result is some(built) {
-    built.is_table_of(hashed, codes, values, seed)
-      and built.default == default
-      and built.is_plain_with(fingerprint_bits)
-      and built.byte_size()
-        == size_for(
-          rank_counts(count_by_code(hashed, codes, values.size)),
-          fingerprint_bits,
-          :plain,
-          none,
-        ) + default_size(default is not none)
-  }
-
-  equations = equations_for(hashed, codes)
-
-  // Peeling is when a build takes the most memory, so the hashes are freed first.
-  spec items = hashed
-  _ = take hashed
-
-  layout = Layout.for_keys(equations.size)
-  cells = try peeling.solve(equations, layout, code_width(values.size) + fingerprint_bits)
-  built = Table {
-    seed,
-    key_count: equations.size,
-    values,
-    body: :row(Row { layout, cells }),
-    default,
-  }
-
-  proof has_plain_size(built, count_by_code(items, codes, values.size), fingerprint_bits)
-  prove every k in 0..items.size {
-    built.value_for(items[k].hash) == values[codes[items[k].position]]
-  } by {
-    code_is_read(built, equations[k], codes[items[k].position])
-  }
-
-  built
-}
-
-// A plain table's size depends only on the numbers of distinct keys and values, and on the
-// fingerprint bits.
-spec fn Table.is_plain_with(self, fingerprint_bits: FingerprintBits) -> Bool {
-  opaque
-  @body is :row(row)
-    and row.layout == Layout.for_keys(@key_count)
-    and row.cells.width == code_width(@values.size) + fingerprint_bits
-}
-
-// For a weighted table or one with a default, this only says that whether a seed stalls doesn't
-// depend on the other seeds.
-spec fn stalls(
-  entries: [Entry],
-  seed: u64,
-  fingerprint_bits: FingerprintBits,
-  kind: Kind,
-  default: Int?,
-) -> Bool {
-  if kind == :plain and default is none { return has_knot(entries, seed) }
-  if entries.size > max_keys { return false }
-  (values, codes) = assign_codes(entries)
-  table_for(entries, values, codes, seed, fingerprint_bits, kind, default) returns none
-}
-
-// Peeling stalls if there's a knot: some keys, of which none has a cell that the others don't use.
-spec fn has_knot(entries: [Entry], seed: u64) -> Bool {
-  opaque
-  key_count = keys.count_keys(entries)
-  0 <= key_count <= max_keys
-    and any knot: List<Int> { is_knot(knot, entries, seed, Layout.for_keys(key_count)) }
-}
-
-// The knot is given by the positions of its keys' entries.
-spec fn is_knot(knot: [Int], entries: [Entry], seed: u64, layout: Layout) -> Bool {
-  knot.size > 0 and (every at in knot { 0 <= at < entries.size }) and every at in knot {
-    every cell: Int {
-      if layout.points_to(keys.hash(entries[at].key, seed), cell) {
-        any other in knot {
-          entries[other].key != entries[at].key
-            and layout.points_to(keys.hash(entries[other].key, seed), cell)
-        }
-      }
-    }
-  }
-}
-
 // Returns the value of a key that the table was built with. For any other key it returns either
 // one of the table's values or its default, which is none if it wasn't given one.
 pub inline fn Table.get(self, key: [u8]) -> Int? {
@@ -392,21 +200,25 @@ pub inline fn Table.get(self, key: [u8]) -> Int? {
   @values.get(code) else @default_value()
 }
 
-inline fn Row.code_of(self, hash: u64) -> Int {
-  [a, b, c] = @layout.cells_of(hash)
-  Int(@cells.get(a) ^ @cells.get(b) ^ @cells.get(c) ^ @cells.truncate(fingerprint(hash)))
-}
-
-spec fn Table.value_for(self, hash: u64) -> Int? {
+pub fn Table.kind(self) -> Kind {
   match @body {
-    :row(Row { layout, cells }) => {
-      [a, b, c] = layout.cells_of(hash)
-      code = cells.cell(a) ^ cells.cell(b) ^ cells.cell(c) ^ cells.truncate(fingerprint(hash))
-      if code < @values.size { @values[code] } else { none }
-    }
-    :staged(_, staged) => @values.get(try staged.rank_from(0, 0, hash))
+    :row(_) => :plain
+    :staged(kind, _) => kind
   }
 }
+
+// Returns none if the table was built without a default.
+pub fn Table.default_value(self) -> Int? { @default?.value }
+
+// The number of bytes that `to_bytes` returns. The table takes about as much memory, except that
+// one that was loaded holds its list of values twice.
+pub fn Table.byte_size(self) -> Int {
+  size_with(@values.size, @body.byte_size(), @default is not none)
+}
+
+// The size of the whole saved table, with its header and its list of values, divided among its
+// keys. It's infinite for a table of no keys.
+pub fn Table.bits_per_key(self) -> F64 { 8.0 * F64(@byte_size()) / F64(@key_count) }
 
 // Estimates the chance, from 0 to 1, that `get` gives an unknown key a value other than the
 // default. It doesn't hold for keys that were chosen by someone who has the table or knows its
@@ -430,52 +242,4 @@ fn Table.chance_of_other_values(self, planned: Plan) -> F64 {
   }
 
   chance
-}
-
-fn equations_for(hashed: [Hashed], codes: [u32]) -> List<Equation> {
-  proved require every item in hashed { item.position < codes.size }
-  claim are_equations_for(result, hashed, codes)
-
-  hashed.map(item => Equation {
-    hash: item.hash,
-    word: u64(codes[item.position]) ^ fingerprint(item.hash),
-  })
-}
-
-// Returns the distinct values in the order that they first appear, and each entry's code.
-fn assign_codes(entries: [Entry]) -> (List<Int>, List<u32>) {
-  proved require entries.size <= max_keys
-  claim result.0.size <= entries.size and are_codes(result.1, result.0, entries)
-  claim has_no_repeats(result.0)
-  claim every value in result.0 {
-    any entry in entries { entry.value == value }
-  }
-
-  var code_of = Map<Int, u32>(), codes = List<u32>()
-  codes.reserve(entries.size)
-  for at, entry in entries {
-    invariant code_of.size <= at and codes.size == at
-    invariant every code, pair in code_of.entry_list() { pair.value == code }
-    invariant every i in 0..at {
-      codes[i] < code_of.size and code_of.entry_list()[codes[i]].key == entries[i].value
-    }
-
-    codes.push(code_of.get_or_insert(entry.value, u32(code_of.size)))
-  }
-
-  (code_of.keys(), codes)
-}
-
-spec fn has_no_repeats(values: [Int]) -> Bool {
-  every later in 0..values.size {
-    every i in 0..later { values[i] != values[later] }
-  }
-}
-
-// The fewest bits that give each value a code of its own.
-fn code_width(value_count: KeyCount) -> Int {
-  claim 0 <= result <= 31 and value_count <= 1 << result
-  claim result == 0 or value_count > 1 << (result - 1)
-
-  if value_count == 0 { 0 } else { u64(value_count - 1).bit_width() }
 }

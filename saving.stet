@@ -73,12 +73,6 @@ LoadError is Shown {
   }
 }
 
-// The number of bytes that `to_bytes` returns. The table takes about as much memory, except that
-// one that was loaded holds its list of values twice.
-pub fn Table.byte_size(self) -> Int {
-  size_with(@values.size, @body.byte_size(), @default is not none)
-}
-
 fn Body.byte_size(self) -> Size {
   match self {
     :row(row) => packed_size(row.cells.count, row.cells.width)
@@ -106,10 +100,6 @@ fn Table.version(self) -> u8 {
 fn Body.version(self) -> u8 {
   if self is :row(_) { row_version } else { staged_version }
 }
-
-// The size of the whole saved table, with its header and its list of values, divided among its
-// keys. It's infinite for a table of no keys.
-pub fn Table.bits_per_key(self) -> F64 { 8.0 * F64(@byte_size()) / F64(@key_count) }
 
 pub fn Table.to_bytes(self) -> List<u8> {
   claim never panics
