@@ -31,7 +31,7 @@ fn table_for(
   }
 
   claim if succeeds and result is some(built) and kind == :plain and default is none {
-    built.is_plain_with(fingerprint_bits)
+    built.is_single_row_with(fingerprint_bits)
   }
 
   claim if succeeds and result is some(built) {
@@ -52,12 +52,7 @@ fn table_for(
     key_count: hashed.count(item => values[codes[item.position]] == value),
   })
 
-  built = try if kind == :plain and default is none {
-    plain_table(hashed, codes, values, seed, fingerprint_bits, none)
-  } else {
-    smaller_table(hashed, codes, values, seed, fingerprint_bits, kind, counted)
-  }
-
+  built = try row_or_staged_table(hashed, codes, values, seed, fingerprint_bits, kind, counted)
   proof {
     prove keys.is_count_of(counted?.key_count, default, entries)
     prove built.has_size_for(rank_counts(tallies), entries, fingerprint_bits, kind)
@@ -67,7 +62,56 @@ fn table_for(
   built
 }
 
-fn plain_table(
+// Builds the distinct keys into stages if that saves room, and otherwise into a single row. Returns
+// none if the seed stalls.
+fn row_or_staged_table(
+  take hashed: List<Hashed>,
+  codes: [u32],
+  values: [Int],
+  seed: u64,
+  fingerprint_bits: FingerprintBits,
+  kind: Kind,
+  default: Default?,
+) -> Table? {
+  proved require are_coded(hashed, codes, values.size)
+  proved require every count in count_by_code(hashed, codes, values.size) { count > 0 }
+  proved require if default is some(given) { given.key_count <= hashed.size }
+  claim never panics
+  claim terminates
+  claim if result is some(built) {
+    built.is_table_of(hashed, codes, values, seed)
+      and built.default == default
+      and built.byte_size() == size_for(
+        rank_counts(count_by_code(hashed, codes, values.size)),
+        fingerprint_bits,
+        kind,
+        default?.key_count,
+      )
+  }
+
+  claim if kind == :plain and default is none {
+    (result is none) == peeling.has_knot(equations_for(hashed, codes), Layout.for_keys(hashed.size))
+  }
+
+  claim if kind == :plain and default is none and result is some(built) {
+    built.is_single_row_with(fingerprint_bits)
+  }
+
+  // Counting takes time, so it's skipped if there's nothing to weight or to sift out.
+  if kind == :weighted or default is not none {
+    counts = count_by_code(hashed, codes, values.size)
+    prove rank_counts(counts).size == values.size
+    if staging_for(rank_counts(counts), fingerprint_bits, kind, default?.key_count else 0)
+        is some(staging) {
+      return staged_table(hashed, codes, values, counts, seed, staging, default)
+    }
+  }
+
+  single_row_table(hashed, codes, values, seed, fingerprint_bits, default)
+}
+
+// Returns none if the seed stalls.
+fn single_row_table(
   take hashed: List<Hashed>,
   codes: [u32],
   values: [Int],
@@ -85,7 +129,7 @@ fn plain_table(
   claim if result is some(built) {
     built.is_table_of(hashed, codes, values, seed)
       and built.default == default
-      and built.is_plain_with(fingerprint_bits)
+      and built.is_single_row_with(fingerprint_bits)
       and built.byte_size()
         == size_for(
           rank_counts(count_by_code(hashed, codes, values.size)),
@@ -111,7 +155,7 @@ fn plain_table(
     default,
   }
 
-  proof has_plain_size(built, count_by_code(items, codes, values.size), fingerprint_bits)
+  proof has_single_row_size(built, count_by_code(items, codes, values.size), fingerprint_bits)
   prove every k in 0..items.size {
     built.value_for(items[k].hash) == values[codes[items[k].position]]
   } by {
@@ -121,9 +165,9 @@ fn plain_table(
   built
 }
 
-// A plain table's size depends only on the numbers of distinct keys and values, and on the
+// A single row's size depends only on the numbers of distinct keys and values, and on the
 // fingerprint bits.
-spec fn Table.is_plain_with(self, fingerprint_bits: FingerprintBits) -> Bool {
+spec fn Table.is_single_row_with(self, fingerprint_bits: FingerprintBits) -> Bool {
   opaque
   @body is :row(row)
     and row.layout == Layout.for_keys(@key_count)
@@ -140,42 +184,35 @@ fn equations_for(hashed: [Hashed], codes: [u32]) -> List<Equation> {
   })
 }
 
-// Builds a single row if stages would save nothing. Returns none if the seed stalls.
-fn smaller_table(
+// Returns none if the seed stalls.
+fn staged_table(
   take hashed: List<Hashed>,
   codes: [u32],
   values: [Int],
+  counts: [Int],
   seed: u64,
-  fingerprint_bits: FingerprintBits,
-  kind: Kind,
+  staging: Staging,
   default: Default?,
 ) -> Table? {
   proved require are_coded(hashed, codes, values.size)
-  proved require every count in count_by_code(hashed, codes, values.size) { count > 0 }
+  proved require counts.size == values.size and every count in counts { count > 0 }
   proved require if default is some(given) { given.key_count <= hashed.size }
+  proved require staging.kind == :weighted or default is not none
+  proved require staging.plan.value_count == rank_count(staging.kind, values.size)
+  proved require plan.byte_size(staging.plan.stages) <= 1 << 40
   claim never panics
   claim terminates
   claim if result is some(built) {
     built.is_table_of(hashed, codes, values, seed)
       and built.default == default
-      and built.byte_size() == size_for(
-        rank_counts(count_by_code(hashed, codes, values.size)),
-        fingerprint_bits,
-        kind,
-        default?.key_count,
-      )
+      and built.body.byte_size() == plan.byte_size(staging.plan.stages)
   }
-
-  counts = count_by_code(hashed, codes, values.size)
-  prove rank_counts(counts).size == values.size
-  staging = staging_for(rank_counts(counts), fingerprint_bits, kind, default?.key_count else 0)
-    else return plain_table(hashed, codes, values, seed, fingerprint_bits, default)
 
   first = if staging.is_sifted { default?.value } else { none }
   (by_rank, rank_of) = rank_values(values, counts, first)
   ranked = hashed.map(item => Ranked { hash: item.hash, rank: rank_of[codes[item.position]] })
 
-  // As in `plain_table`, the hashes are freed before peeling.
+  // As in `single_row_table`, the hashes are freed before peeling.
   _ = take hashed
 
   staged = try cascade.solve(ranked, staging.plan)

@@ -1,5 +1,5 @@
-// Fills the rows of a weighted table's stages, and follows a key through them to its value's rank.
-// plan.stet says what the stages are for.
+// Fills the rows of a table's stages, and follows a key through them to its value's rank. A table
+// has stages if it's weighted or sifts out its default's keys, and plan.stet says what they do.
 
 part proofs/cascade
 

@@ -111,7 +111,7 @@ pub fn build(
   }
 
   spec bits = bits_for(fingerprint_bits, has_default: default is not none)
-  claim if succeeds and kind == :plain and default is none { result.is_plain_with(bits) }
+  claim if succeeds and kind == :plain and default is none { result.is_single_row_with(bits) }
 
   // The size depends only on the number of keys for each value. proved.stet shows that it's the one
   // that `saved_size` tells.

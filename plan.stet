@@ -1,18 +1,20 @@
-// Decides the stages of a weighted table, from nothing but the number of keys for each value.
+// Decides a table's stages, from nothing but the number of keys for each value. Stages serve to
+// weight a table's values, or to sift out its default's keys, which a plain table can do too.
 //
-// The values are ranked, with the commonest at 0, and given a prefix code in which a lower rank
-// never has more digits. Each stage is a row of cells like a plain table's, which holds one digit
-// for each key that needs it. A lookup starts at rank 0 and goes through the stages in order. At
-// each one, a rank below its `first` is the answer, and each of the others branches into one for
-// every digit.
+// The values are ranked, and each stage is a row of cells that holds one digit of the rank for each
+// key that needs it. A lookup starts at rank 0 and goes through the stages in order. At each one, a
+// rank below its `first` is the answer, and each of the others branches into one for every digit.
+//
+// A weighted plan has the commonest value at 0, and a prefix code in which a lower rank never has
+// more digits. A plain one gives all of its values a single digit of the same width.
 //
 // A digit takes at least a bit, which is too much for a value that has most of the keys. So a
 // filter comes before that digit. It only holds the rarer values' keys, and a key that it doesn't
 // match has the common value. The digit is then only needed for the few that it matches by chance.
 //
-// A sifted plan gives rank 0 to a table's default. Its first filter and digit send most strangers
-// there too, so they serve as fingerprints, which the default's own keys don't pay for. Those keys
-// can't just be dropped, since the ones that matched by chance would get another value.
+// A sifted plan puts the default before either, at rank 0. Its first filter and digit send most
+// strangers there too, so they serve as fingerprints, which the default's own keys don't pay for.
+// Those keys can't just be dropped, since the ones that matched by chance would get another value.
 
 part proofs/plan
 

@@ -57,7 +57,7 @@ pub fn saved_size(
   chosen_bits = bits_for(fingerprint_bits, has_default: default_count is not none)
   by_rank = rank_counts(all_counts)
   staging = staging_for(by_rank, chosen_bits, kind, default_count else 0)
-  row_size = plain_cells_size(key_count, by_rank.size, chosen_bits)
+  row_size = single_row_size(key_count, by_rank.size, chosen_bits)
   size_with(by_rank.size, Int(body_size_for(staging, row_size)), default_count is not none)
 }
 
@@ -90,7 +90,7 @@ fn staging_for(
     staging.plan.value_count == rank_count(staging.kind, by_rank.size)
       and (staging.kind == :weighted or default_count > 0)
       and plan.byte_size(staging.plan.stages)
-        < plain_cells_size(by_rank.sum(), by_rank.size, fingerprint_bits)
+        < single_row_size(by_rank.sum(), by_rank.size, fingerprint_bits)
   }
 
   claim if result is some(staging) {
@@ -101,7 +101,7 @@ fn staging_for(
     }
   }
 
-  row_size = plain_cells_size(by_rank.sum(), by_rank.size, fingerprint_bits)
+  row_size = single_row_size(by_rank.sum(), by_rank.size, fingerprint_bits)
   plain = smaller(none, sifted(by_rank, fingerprint_bits, :plain, default_count), row_size)
   if kind == :plain or by_rank.is_empty() { return plain }
 
@@ -153,7 +153,7 @@ fn body_size_for(staging: Staging?, row_size: Size) -> i128 {
   if staging is some(chosen) { plan.byte_size(chosen.plan.stages) } else { row_size }
 }
 
-fn plain_cells_size(
+fn single_row_size(
   key_count: KeyCount,
   value_count: KeyCount,
   fingerprint_bits: FingerprintBits,

@@ -53,8 +53,8 @@ spec fn Table.has_size_for(
     and @byte_size() == size_for(by_rank, fingerprint_bits, kind, @default?.key_count)
 }
 
-proof fn has_plain_size(built: Table, tallies: [Int], fingerprint_bits: FingerprintBits) {
-  require built.is_plain_with(fingerprint_bits), every tally in tallies { tally > 0 }
+proof fn has_single_row_size(built: Table, tallies: [Int], fingerprint_bits: FingerprintBits) {
+  require built.is_single_row_with(fingerprint_bits), every tally in tallies { tally > 0 }
   require tallies.size == built.values.size, tallies.sum() == built.key_count
   require Layout.for_keys(built.key_count) returns _
   claim built.byte_size()
@@ -64,7 +64,7 @@ proof fn has_plain_size(built: Table, tallies: [Int], fingerprint_bits: Fingerpr
   by_rank = rank_counts(tallies)
   prove by_rank.size == built.values.size and by_rank.sum() == built.key_count
   prove built.body.byte_size()
-    == plain_cells_size(built.key_count, built.values.size, fingerprint_bits)
+    == single_row_size(built.key_count, built.values.size, fingerprint_bits)
 }
 
 proof fn tallies_are_counts(
