@@ -7,14 +7,14 @@
 
 part of keyless
 
-type Body = row(Row) | staged(Kind, Cascade)
+type Body = row(SingleRow) | staged(Kind, Cascade)
 
-type Row { layout: Layout, cells: Cells } where cells.count == layout.cell_count()
+type SingleRow { layout: Layout, cells: Cells } where cells.count == layout.cell_count()
 
 spec fn Body.suits(self, value_count: KeyCount) -> Bool {
   match self {
     :row(row) => code_width(value_count) <= row.cells.width
-    :staged(kind, staged) => staged.plan.value_count == rank_count(kind, value_count)
+    :staged(kind, staged) => staged.plan.rank_count == rank_count_for(kind, value_count)
   }
 }
 
@@ -27,7 +27,7 @@ fn code_width(value_count: KeyCount) -> Int {
 }
 
 // A plain table's stages lead to its default, or to any code of the width that the others need.
-fn rank_count(kind: Kind, value_count: KeyCount) -> RankCount {
+fn rank_count_for(kind: Kind, value_count: KeyCount) -> RankCount {
   if kind == :plain and value_count > 1 {
     1 + (1 << code_width(value_count - 1))
   } else {
@@ -35,14 +35,14 @@ fn rank_count(kind: Kind, value_count: KeyCount) -> RankCount {
   }
 }
 
-inline fn Row.code_of(self, hash: u64) -> Int {
+inline fn SingleRow.code_of(self, hash: u64) -> Int {
   [a, b, c] = @layout.cells_of(hash)
   Int(@cells.get(a) ^ @cells.get(b) ^ @cells.get(c) ^ @cells.truncate(fingerprint(hash)))
 }
 
 spec fn Table.value_for(self, hash: u64) -> Int? {
   match @body {
-    :row(Row { layout, cells }) => {
+    :row(SingleRow { layout, cells }) => {
       [a, b, c] = layout.cells_of(hash)
       code = cells.cell(a) ^ cells.cell(b) ^ cells.cell(c) ^ cells.truncate(fingerprint(hash))
       if code < @values.size { @values[code] } else { none }

@@ -44,7 +44,13 @@ fn table_for(
   proof {
     tallies_are_counts(tallies, values, entries, codes, hashed)
     if default is some(value) { default_is_counted(value, values, entries, codes, hashed) }
-    same_knots(entries, seed, hashed, equations_for(hashed, codes), Layout.for_keys(hashed.size))
+    same_knots(
+      entries,
+      seed,
+      hashed,
+      single_row_equations(hashed, codes),
+      Layout.for_keys(hashed.size),
+    )
   }
 
   counted = default.map(value => Default {
@@ -55,7 +61,7 @@ fn table_for(
   built = try row_or_staged_table(hashed, codes, values, seed, fingerprint_bits, kind, counted)
   proof {
     prove keys.is_count_of(counted?.key_count, default, entries)
-    prove built.has_size_for(rank_counts(tallies), entries, fingerprint_bits, kind)
+    prove built.has_size_for(ranked_counts(tallies), entries, fingerprint_bits, kind)
     same_values(built.values, values, entries)
   }
 
@@ -82,7 +88,7 @@ fn row_or_staged_table(
     built.is_table_of(hashed, codes, values, seed)
       and built.default == default
       and built.byte_size() == size_for(
-        rank_counts(count_by_code(hashed, codes, values.size)),
+        ranked_counts(count_by_code(hashed, codes, values.size)),
         fingerprint_bits,
         kind,
         default?.key_count,
@@ -90,7 +96,8 @@ fn row_or_staged_table(
   }
 
   claim if kind == :plain and default is none {
-    (result is none) == peeling.has_knot(equations_for(hashed, codes), Layout.for_keys(hashed.size))
+    (result is none)
+      == peeling.has_knot(single_row_equations(hashed, codes), Layout.for_keys(hashed.size))
   }
 
   claim if kind == :plain and default is none and result is some(built) {
@@ -100,8 +107,8 @@ fn row_or_staged_table(
   // Counting takes time, so it's skipped if there's nothing to weight or to sift out.
   if kind == :weighted or default is not none {
     counts = count_by_code(hashed, codes, values.size)
-    prove rank_counts(counts).size == values.size
-    if staging_for(rank_counts(counts), fingerprint_bits, kind, default?.key_count else 0)
+    prove ranked_counts(counts).size == values.size
+    if staging_for(ranked_counts(counts), fingerprint_bits, kind, default?.key_count else 0)
         is some(staging) {
       return staged_table(hashed, codes, values, counts, seed, staging, default)
     }
@@ -125,21 +132,21 @@ fn single_row_table(
   claim never panics
   claim terminates
   claim (result is none)
-    == peeling.has_knot(equations_for(hashed, codes), Layout.for_keys(hashed.size))
+    == peeling.has_knot(single_row_equations(hashed, codes), Layout.for_keys(hashed.size))
   claim if result is some(built) {
     built.is_table_of(hashed, codes, values, seed)
       and built.default == default
       and built.is_single_row_with(fingerprint_bits)
       and built.byte_size()
         == size_for(
-          rank_counts(count_by_code(hashed, codes, values.size)),
+          ranked_counts(count_by_code(hashed, codes, values.size)),
           fingerprint_bits,
           :plain,
           none,
         ) + default_size(default is not none)
   }
 
-  equations = equations_for(hashed, codes)
+  equations = single_row_equations(hashed, codes)
 
   // Peeling is when a build takes the most memory, so the hashes are freed first.
   spec items = hashed
@@ -151,7 +158,7 @@ fn single_row_table(
     seed,
     key_count: equations.size,
     values,
-    body: :row(Row { layout, cells }),
+    body: :row(SingleRow { layout, cells }),
     default,
   }
 
@@ -174,9 +181,9 @@ spec fn Table.is_single_row_with(self, fingerprint_bits: FingerprintBits) -> Boo
     and row.cells.width == code_width(@values.size) + fingerprint_bits
 }
 
-fn equations_for(hashed: [Hashed], codes: [u32]) -> List<Equation> {
+fn single_row_equations(hashed: [Hashed], codes: [u32]) -> List<Equation> {
   proved require every item in hashed { item.position < codes.size }
-  claim are_equations_for(result, hashed, codes)
+  claim are_single_row_equations(result, hashed, codes)
 
   hashed.map(item => Equation {
     hash: item.hash,
@@ -198,7 +205,7 @@ fn staged_table(
   proved require counts.size == values.size and every count in counts { count > 0 }
   proved require if default is some(given) { given.key_count <= hashed.size }
   proved require staging.kind == :weighted or default is not none
-  proved require staging.plan.value_count == rank_count(staging.kind, values.size)
+  proved require staging.plan.rank_count == rank_count_for(staging.kind, values.size)
   proved require plan.byte_size(staging.plan.stages) <= 1 << 40
   claim never panics
   claim terminates

@@ -23,7 +23,7 @@ pub type Cascade { pub readonly plan: Plan, bytes: List<u8> }
   // The padding stays empty, so two cascades with the same plan and rows are equal.
   claim every at in @bytes.size - padding..@bytes.size { @bytes[at] == 0 }
 
-data Row { salt: u8, cells: Cells }
+data StageRow { salt: u8, cells: Cells }
 
 pub fn Cascade.from_rows(take planned: Plan, take bytes: List<u8>) -> Cascade {
   require bytes.size == rows_size(planned.stages)
@@ -39,7 +39,7 @@ pub fn Cascade.rows(self) -> [u8] { @bytes[..@bytes.size - padding] }
 pub fn Cascade.rank_of(self, key_hash: u64) -> Int? {
   claim never panics
   claim result == @rank_from(0, 0, key_hash)
-  claim if result is some(rank) { 0 <= rank < @plan.value_count }
+  claim if result is some(rank) { 0 <= rank < @plan.rank_count }
 
   var rank = 0, start = 0
   for at, stage in @plan.stages {
@@ -61,7 +61,7 @@ pub fn Cascade.rank_of(self, key_hash: u64) -> Int? {
     prove word == @word_at(at, key_hash) and word < 1 << stage.width
 
     // The next rank is one of the plan's, so it can't overflow.
-    prove plan.count_ranks(@plan.stages[..at + 1]) <= @plan.value_count
+    prove plan.count_ranks(@plan.stages[..at + 1]) <= @plan.rank_count
     match stage.role {
       :fingerprint => if word != 0 { return none }
       :filter => if word != 0 { return Int(stage.first) }
@@ -81,7 +81,7 @@ fn stage_hash(key_hash: u64, at: Size, salt: u8) -> u64 {
 
 // Returns none if some stage stalls with every salt.
 pub fn solve(ranked: [Ranked], take planned: Plan) -> Cascade? {
-  proved require ranked.size <= max_keys and every key in ranked { key.rank < planned.value_count }
+  proved require ranked.size <= max_keys and every key in ranked { key.rank < planned.rank_count }
   proved require rows_size(planned.stages) <= 1 << 40
   claim never panics
   claim terminates
@@ -90,7 +90,7 @@ pub fn solve(ranked: [Ranked], take planned: Plan) -> Cascade? {
       and every key in ranked { solved.rank_from(0, 0, key.hash) == Int(key.rank) }
   }
 
-  var rows = List<Row>()
+  var rows = List<StageRow>()
   for at in 0..planned.stages.size {
     invariant rows.size == at and fit(rows, planned.stages)
 
@@ -110,7 +110,7 @@ pub fn solve(ranked: [Ranked], take planned: Plan) -> Cascade? {
   solved
 }
 
-fn packed_rows(rows: [Row], stages: [Stage]) -> List<u8> {
+fn packed_rows(rows: [StageRow], stages: [Stage]) -> List<u8> {
   proved require rows.size == stages.size and fit(rows, stages) and rows_size(stages) <= 1 << 40
   claim result.size == rows_size(stages) and has_rows(result, rows, stages)
 
@@ -127,8 +127,8 @@ fn packed_rows(rows: [Row], stages: [Stage]) -> List<u8> {
 }
 
 // Solves the stage that comes after those that have rows.
-fn next_row(ranked: [Ranked], planned: Plan, rows: [Row]) -> Row? {
-  proved require ranked.size <= max_keys and every key in ranked { key.rank < planned.value_count }
+fn next_row(ranked: [Ranked], planned: Plan, rows: [StageRow]) -> StageRow? {
+  proved require ranked.size <= max_keys and every key in ranked { key.rank < planned.rank_count }
   proved require rows.size < planned.stages.size and fit(rows, planned.stages)
   claim if result is some(row) {
     row.cells.count == planned.stages[rows.size].layout.cell_count()
@@ -143,8 +143,12 @@ fn next_row(ranked: [Ranked], planned: Plan, rows: [Row]) -> Row? {
 
   stage = planned.stages[rows.size]
   for salt in u8(0)..salt_count {
-    equations = equations_for(ranked, planned, rows, salt)
-    row = Row { salt, cells: peeling.solve(equations, stage.layout, stage.width) else continue }
+    equations = stage_equations(ranked, planned, rows, salt)
+    row = StageRow {
+      salt,
+      cells: peeling.solve(equations, stage.layout, stage.width) else continue,
+    }
+
     prove every key in ranked {
       if needs_equation(key, planned.stages, rows, rows.size) {
         row.word(stage, rows.size, key.hash) == wanted_word(planned.stages, rows.size, key.rank)
@@ -163,8 +167,8 @@ fn next_row(ranked: [Ranked], planned: Plan, rows: [Row]) -> Row? {
   none
 }
 
-fn equations_for(ranked: [Ranked], planned: Plan, rows: [Row], salt: u8) -> List<Equation> {
-  proved require every key in ranked { key.rank < planned.value_count }
+fn stage_equations(ranked: [Ranked], planned: Plan, rows: [StageRow], salt: u8) -> List<Equation> {
+  proved require every key in ranked { key.rank < planned.rank_count }
   proved require rows.size < planned.stages.size and fit(rows, planned.stages)
   claim result.size <= ranked.size
   claim has_needed_equations(result, ranked, planned.stages, rows, salt)
@@ -186,7 +190,7 @@ fn equations_for(ranked: [Ranked], planned: Plan, rows: [Row], salt: u8) -> List
 }
 
 // Whether the stage after those that have rows needs an equation for a key.
-fn is_held(key: Ranked, stages: [Stage], rows: [Row]) -> Bool {
+fn is_held(key: Ranked, stages: [Stage], rows: [StageRow]) -> Bool {
   proved require rows.size < stages.size and fit(rows, stages)
   claim result == needs_equation(key, stages, rows, rows.size)
 
@@ -210,7 +214,7 @@ fn is_filtered(key: Ranked, stage: Stage) -> Bool {
 
 fn equation_for(key: Ranked, planned: Plan, at: Size, salt: u8) -> Equation {
   proved require at < planned.stages.size
-    and planned.stages[at].first <= key.rank < planned.value_count
+    and planned.stages[at].first <= key.rank < planned.rank_count
   claim never panics
   claim is_equation_for(result, key, planned.stages, at, salt)
 

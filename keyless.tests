@@ -5,7 +5,7 @@ import random
 import ./helpers {
   Scale, Scales, counts_of, entries_of, entries_with, numbered, or_loaded, some_seeds,
 }
-import ./plain
+import ./slow_models
 import ./version_1
 
 // The message that a build fails with, or none if it succeeds.
@@ -104,7 +104,7 @@ test "a key with two values is refused, and the failure says where" {
 
 test "a conflict is reported even if the only seed would stall" {
   names = numbered("name", 30)
-  bad = List.filled_by(200, i => u64(i)).filter(seed => plain_stalls(names, seed))
+  bad = List.filled_by(200, i => u64(i)).filter(seed => single_row_stalls(names, seed))
   entries = entries_of(names, 3) + [Entry { key: "name 0", value: 1 }]
   expect build(entries, bad[..1]) fails :conflict(Conflict { first: 0, second: 30 })
 }
@@ -137,16 +137,16 @@ test "it needs a seed" {
   expect build([Entry { key: "heron", value: 1 }], [], 0, each(Kind.all)) fails :no_seeds
 }
 
-fn plain_stalls(names: [Text], seed: u64) -> Bool {
+fn single_row_stalls(names: [Text], seed: u64) -> Bool {
   layout = Layout.for_keys(names.size)
-  not plain.can_peel(names.map(name => layout.cells_of(keys.hash(name, seed))))
+  not slow_models.can_peel(names.map(name => layout.cells_of(keys.hash(name, seed))))
 }
 
 test "it uses the first seed that doesn't stall, and fails if they all do" {
   names = numbered("name", 30)
   entries = entries_of(names, 5)
   seeds = List.filled_by(200, i => u64(i))
-  bad = seeds.filter(seed => plain_stalls(names, seed))
+  bad = seeds.filter(seed => single_row_stalls(names, seed))
   good = seeds.filter(seed => not bad.has(seed))
   expect bad.size >= 2
 

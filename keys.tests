@@ -1,4 +1,4 @@
-import ./plain
+import ./slow_models
 
 const names: List<Text> = ["", "a", "b", "ab", "ba", "abc"]
 
@@ -17,8 +17,8 @@ test "repeats and conflicts are found, even among keys that share a hash" (
   step = each(u64(0), 1, 1 << 62)
   for size in 0..=entries.size {
     given = entries[..size]
-    expect conflict_in(given, step) == plain.first_conflict(given)
-    if plain.first_conflict(given) is none {
+    expect conflict_in(given, step) == slow_models.first_conflict(given)
+    if slow_models.first_conflict(given) is none {
       hashed = without_repeats(given, key => u64(key.size) * step)
       kept = hashed.map(item => rows[item.position].0)
       expect kept.sorted() == Set.of(rows[..size].map(row => row.0)).keys().sorted()

@@ -1,5 +1,5 @@
 import splitmix
-import ./plain
+import ./slow_models
 
 fn random_equations(count: Size, seed: u64) -> List<Equation> {
   var state = splitmix.mix(seed)
@@ -19,7 +19,7 @@ fn is_solution(cells: Cells, equations: [Equation], layout: Layout) -> Bool {
 type Few = u32 where 1 <= it <= 6
 
 // These layouts are so crowded that many of them stall.
-test "it solves exactly what plain peeling can" (
+test "it solves exactly what the slow model of peeling can" (
   segment_size: Few,
   window_count: Few,
   width: Width,
@@ -30,7 +30,7 @@ test "it solves exactly what plain peeling can" (
     equations = random_equations(count, seed)
     solved = solve(equations, layout, width)
     expect (solved is not none)
-      == plain.can_peel(equations.map(equation => layout.cells_of(equation.hash)))
+      == slow_models.can_peel(equations.map(equation => layout.cells_of(equation.hash)))
     if solved is some(cells) { expect is_solution(cells, equations, layout) }
   }
 }

@@ -35,20 +35,21 @@ pub const description_size = 14
 // A stage's row is one byte of salt, and then its cells.
 pub fn Stage.row_size(self) -> Size { 1 + packed_size(@layout.cell_count(), @width) }
 
-// A sifted plain table has a rank for its default, and one for each code of up to 31 bits.
+// A weighted table has a rank for each value. A sifted plain one has a rank for its default, and
+// one for each code of up to 31 bits, so its ranks may outnumber its values.
 pub type RankCount = Int where 0 <= it <= max_keys + 1
 
-pub type Plan { pub readonly stages: List<Stage>, pub readonly value_count: RankCount }
-  claim is_complete(@stages, @value_count)
+pub type Plan { pub readonly stages: List<Stage>, pub readonly rank_count: RankCount }
+  claim is_complete(@stages, @rank_count)
 
-// The stages' digits lead to each of the values, and to nothing else.
-pub spec fn is_complete(stages: [Stage], value_count: Int) -> Bool {
-  is_orderly(stages, value_count) and count_ranks(stages) == value_count
+// The stages' digits lead to each of the ranks, and to nothing else.
+pub spec fn is_complete(stages: [Stage], rank_count: Int) -> Bool {
+  is_orderly(stages, rank_count) and count_ranks(stages) == rank_count
 }
 
-spec fn is_orderly(stages: [Stage], value_count: Int) -> Bool {
+spec fn is_orderly(stages: [Stage], rank_count: Int) -> Bool {
   every at in 0..stages.size {
-    stages[at].first < count_ranks(stages[..at]) <= value_count
+    stages[at].first < count_ranks(stages[..at]) <= rank_count
       and (at == 0
         or (stages[at - 1].first <= stages[at].first and stages[at].role != :fingerprint))
   }
@@ -61,28 +62,26 @@ pub spec fn count_ranks(stages: [Stage]) -> Int {
   if last.role == :digit { last.first + (before - last.first) * (1 << last.width) } else { before }
 }
 
-pub fn Plan.of(take stages: List<Stage>, value_count: RankCount) -> Plan? {
+pub fn Plan.of(take stages: List<Stage>, rank_count: RankCount) -> Plan? {
   claim never panics
-  claim (result is not none) == is_complete(old stages, value_count)
+  claim (result is not none) == is_complete(old stages, rank_count)
   claim if result is some(checked) {
-    checked.stages == old stages and checked.value_count == value_count
+    checked.stages == old stages and checked.rank_count == rank_count
   }
 
-  var first = 0, rank_count = i128(1)
+  var first = 0, reached = i128(1)
   for at, stage in stages {
-    invariant rank_count == count_ranks(stages[..at]) and is_orderly(stages[..at], value_count)
+    invariant reached == count_ranks(stages[..at]) and is_orderly(stages[..at], rank_count)
     invariant first == if at == 0 { 0 } else { stages[at - 1].first }
 
-    if stage.first < first or stage.first >= rank_count or rank_count > value_count { return none }
+    if stage.first < first or stage.first >= reached or reached > rank_count { return none }
     if stage.role == :fingerprint and at > 0 { return none }
 
     first = stage.first
-    if stage.role == :digit {
-      rank_count = first + (rank_count - first) * (1 << stage.width)
-    }
+    if stage.role == :digit { reached = first + (reached - first) * (1 << stage.width) }
   }
 
-  if rank_count == value_count { Plan { stages, value_count } } else { none }
+  if reached == rank_count { Plan { stages, rank_count } } else { none }
 }
 
 pub fn Plan.fingerprint_bits(self) -> StageWidth {
@@ -119,7 +118,7 @@ pub fn Plan.for_counts(counts: [Int], fingerprint_bits: StageWidth) -> Plan {
   require counts.size > 0, every count in counts { count > 0 }, counts.sum() <= max_keys
   claim never panics
   claim terminates
-  claim result.value_count == counts.size and result.fingerprint_bits() == fingerprint_bits
+  claim result.rank_count == counts.size and result.fingerprint_bits() == fingerprint_bits
   claim if fingerprint_bits == 0 { has_no_fingerprint(result.stages) }
 
   var stages = List<Stage>(), keys_left = counts.sum()
@@ -160,17 +159,17 @@ pub fn Plan.for_counts(counts: [Int], fingerprint_bits: StageWidth) -> Plan {
     }
   }
 
-  Plan { stages, value_count: counts.size }
+  Plan { stages, rank_count: counts.size }
 }
 
-// Gives every key a code of the same width, as a plain table does.
+// Gives every key a code of the same width, as a single row does.
 pub fn Plan.for_codes(key_count: KeyCount, width: StageWidth) -> Plan {
   proved require width <= 31
   claim never panics
-  claim result.value_count == 1 << width and has_no_fingerprint(result.stages)
+  claim result.rank_count == 1 << width and has_no_fingerprint(result.stages)
 
   stages: List<Stage> = if width == 0 { [] } else { [stage_for(:digit, 0, width, key_count)] }
-  Plan { stages, value_count: 1 << width }
+  Plan { stages, rank_count: 1 << width }
 }
 
 // Puts a default before this plan's values, which have `other_count` keys between them.
@@ -181,14 +180,14 @@ pub fn Plan.sifted(
   fingerprint_bits: StageWidth,
 ) -> Plan {
   proved require default_count + other_count <= max_keys
-  proved require 0 < @value_count <= max_keys and has_no_fingerprint(@stages)
+  proved require 0 < @rank_count <= max_keys and has_no_fingerprint(@stages)
   claim never panics
-  claim result.value_count == @value_count + 1
+  claim result.rank_count == @rank_count + 1
 
   sieve = smallest_split(0, default_count, other_count, min_bits: fingerprint_bits)
   later = @stages.map(stage => Stage { ..stage, first: stage.first + 1 })
-  proof stays_complete(sieve + later, sieve.size, @stages, @value_count)
-  Plan { stages: sieve + later, value_count: @value_count + 1 }
+  proof stays_complete(sieve + later, sieve.size, @stages, @rank_count)
+  Plan { stages: sieve + later, rank_count: @rank_count + 1 }
 }
 
 // Whether a value has at least two thirds of the keys that an open code would have on average.

@@ -82,6 +82,6 @@ test "a sifted plan has one more rank, which nearly all strangers get" (
   counts = counts_of(draws)
   others = each(Plan.for_counts(counts, 0), Plan.for_codes(counts.sum(), each(0, 31)))
   planned = others.sifted(1 << default_scale, counts.sum(), bits)
-  expect Plan.of(planned.stages, others.value_count + 1) == planned
+  expect Plan.of(planned.stages, others.rank_count + 1) == planned
   expect planned.chance_of(0) >= 1.0 - 2.0.powi(-bits)
 }

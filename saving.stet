@@ -247,7 +247,7 @@ fn load_row(take bytes: List<u8>, body_start: Size, value_count: KeyCount) -> Bo
   if body_start + packed_size(layout.cell_count(), width) != bytes.size { return none }
 
   bytes.remove_range(0, body_start)
-  :row(Row { layout, cells: Cells.from_packed(layout.cell_count(), width, bytes) })
+  :row(SingleRow { layout, cells: Cells.from_packed(layout.cell_count(), width, bytes) })
 }
 
 fn load_staged(take bytes: List<u8>, body_start: Size, value_count: KeyCount) -> Body? {
@@ -267,7 +267,7 @@ fn load_staged(take bytes: List<u8>, body_start: Size, value_count: KeyCount) ->
   if bytes[5] != kind_byte(kind) or rows_start > bytes.size { return none }
 
   stages = try load_stages(bytes[body_start..], stage_count)
-  planned = try Plan.of(stages, rank_count(kind, value_count))
+  planned = try Plan.of(stages, rank_count_for(kind, value_count))
   if plan.rows_size(planned.stages) != bytes.size - rows_start { return none }
 
   bytes.remove_range(0, rows_start)

@@ -34,13 +34,13 @@ pub fn saved_size(
   claim (fails :negative_count) == has_negative
   claim (fails :too_many_keys) == (not has_negative and given.sum() > 1 << 31)
   claim if succeeds {
-    result == size_for(rank_counts(given), bits, kind, default_count)
+    result == size_for(ranked_counts(given), bits, kind, default_count)
   }
 
   // Weighting adds nothing, and for the same bits a default adds at most 12 bytes.
   claim if succeeds {
-    result <= size_for(rank_counts(given), bits, :plain, default_count)
-      and result <= size_for(rank_counts(given), bits, kind, none) + 12
+    result <= size_for(ranked_counts(given), bits, :plain, default_count)
+      and result <= size_for(ranked_counts(given), bits, kind, none) + 12
   }
 
   all_counts = counts + [default_count else 0]
@@ -55,14 +55,14 @@ pub fn saved_size(
   }
 
   chosen_bits = bits_for(fingerprint_bits, has_default: default_count is not none)
-  by_rank = rank_counts(all_counts)
+  by_rank = ranked_counts(all_counts)
   staging = staging_for(by_rank, chosen_bits, kind, default_count else 0)
   row_size = single_row_size(key_count, by_rank.size, chosen_bits)
   size_with(by_rank.size, Int(body_size_for(staging, row_size)), default_count is not none)
 }
 
 // Leaves out the zeros, and puts the largest first.
-fn rank_counts(counts: [Int]) -> List<Int> {
+fn ranked_counts(counts: [Int]) -> List<Int> {
   proved require every count in counts { count >= 0 }
   claim never panics
   claim result.sum() == counts.sum()
@@ -87,7 +87,7 @@ fn staging_for(
   claim never panics
   claim terminates
   claim if result is some(staging) {
-    staging.plan.value_count == rank_count(staging.kind, by_rank.size)
+    staging.plan.rank_count == rank_count_for(staging.kind, by_rank.size)
       and (staging.kind == :weighted or default_count > 0)
       and plan.byte_size(staging.plan.stages)
         < single_row_size(by_rank.sum(), by_rank.size, fingerprint_bits)
@@ -121,7 +121,7 @@ fn sifted(
   claim never panics
   claim terminates
   claim if result is some(staging) {
-    staging.plan.value_count == rank_count(staging.kind, by_rank.size) and default_count > 0
+    staging.plan.rank_count == rank_count_for(staging.kind, by_rank.size) and default_count > 0
   }
 
   at = try by_rank.find(default_count)

@@ -24,7 +24,7 @@ spec fn Table.is_table_of(self, hashed: [Hashed], codes: [u32], values: [Int], s
     and every item in hashed { @value_for(item.hash) == values[codes[item.position]] }
 }
 
-spec fn are_equations_for(equations: [Equation], hashed: [Hashed], codes: [u32]) -> Bool {
+spec fn are_single_row_equations(equations: [Equation], hashed: [Hashed], codes: [u32]) -> Bool {
   equations.size == hashed.size and every k in 0..hashed.size {
     hashed[k].position < codes.size
       and equations[k].hash == hashed[k].hash

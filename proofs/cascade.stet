@@ -48,14 +48,14 @@ pub spec fn Cascade.rank_from(self, at: Size, rank: Int, key_hash: u64) -> Int? 
   if stage.role == :filter { Int(stage.first) } else { none }
 }
 
-spec fn Row.word(self, stage: Stage, at: Size, key_hash: u64) -> u64 {
+spec fn StageRow.word(self, stage: Stage, at: Size, key_hash: u64) -> u64 {
   opaque
   hash = stage_hash(key_hash, at, @salt)
   [a, b, c] = stage.layout.cells_of(hash)
   @cells.cell(a) ^ @cells.cell(b) ^ @cells.cell(c) ^ @cells.truncate(fingerprint(hash))
 }
 
-spec fn fit(rows: [Row], stages: [Stage]) -> Bool {
+spec fn fit(rows: [StageRow], stages: [Stage]) -> Bool {
   rows.size <= stages.size and every at in 0..rows.size {
     rows[at].cells.count == stages[at].layout.cell_count()
       and rows[at].cells.width == stages[at].width
@@ -85,20 +85,20 @@ spec fn wanted_word(stages: [Stage], at: Size, final_rank: Int) -> Int {
 }
 
 // The stage before this one is a filter that has answered the key.
-spec fn is_answered(key: Ranked, stages: [Stage], rows: [Row], at: Size) -> Bool {
+spec fn is_answered(key: Ranked, stages: [Stage], rows: [StageRow], at: Size) -> Bool {
   0 < at <= min(rows.size, stages.size)
     and is_filtered(key, stages[at - 1])
     and rows[at - 1].word(stages[at - 1], at - 1, key.hash) != 0
 }
 
-spec fn needs_equation(key: Ranked, stages: [Stage], rows: [Row], at: Size) -> Bool {
+spec fn needs_equation(key: Ranked, stages: [Stage], rows: [StageRow], at: Size) -> Bool {
   at < stages.size
     and key.rank >= stages[at].first
     and not is_filtered(key, stages[at])
     and not is_answered(key, stages, rows, at)
 }
 
-spec fn is_served(key: Ranked, stages: [Stage], rows: [Row]) -> Bool {
+spec fn is_served(key: Ranked, stages: [Stage], rows: [StageRow]) -> Bool {
   every at in 0..rows.size {
     if needs_equation(key, stages, rows, at) {
       rows[at].word(stages[at], at, key.hash) == wanted_word(stages, at, key.rank)
@@ -107,19 +107,19 @@ spec fn is_served(key: Ranked, stages: [Stage], rows: [Row]) -> Bool {
 }
 
 // `bytes` starts with each of the rows in turn.
-spec fn has_rows(bytes: [u8], rows: [Row], stages: [Stage]) -> Bool {
+spec fn has_rows(bytes: [u8], rows: [StageRow], stages: [Stage]) -> Bool {
   rows.size <= stages.size
     and every at in 0..rows.size { has_row(bytes, row_start(stages, at), rows[at]) }
 }
 
-spec fn has_row(bytes: [u8], start: Int, row: Row) -> Bool {
+spec fn has_row(bytes: [u8], start: Int, row: StageRow) -> Bool {
   0 <= start < bytes.size
     and bytes[start] == row.salt
     and row.cells.packed().is_prefix_of(bytes[start + 1..])
 }
 
 proof fn entry_rank_is_in_range(planned: Plan, at: Size, final_rank: Int) {
-  require at <= planned.stages.size, 0 <= final_rank < planned.value_count
+  require at <= planned.stages.size, 0 <= final_rank < planned.rank_count
 
   spec stages = planned.stages
   spec rank = entry_rank(stages, at, final_rank)
@@ -153,7 +153,7 @@ spec fn has_needed_equations(
   equations: [Equation],
   ranked: [Ranked],
   stages: [Stage],
-  rows: [Row],
+  rows: [StageRow],
   salt: u8,
 ) -> Bool {
   every key in ranked {
@@ -186,14 +186,20 @@ proof fn asks_for_wanted_word(
   mask_cancels(branch, fingerprint(equation.hash), width)
 }
 
-proof fn gives_wanted_word(row: Row, equation: Equation, key: Ranked, stages: [Stage], at: Size) {
+proof fn gives_wanted_word(
+  row: StageRow,
+  equation: Equation,
+  key: Ranked,
+  stages: [Stage],
+  at: Size,
+) {
   require at < stages.size, row.cells.width == stages[at].width
   require is_equation_for(equation, key, stages, at, row.salt)
   require peeling.is_solved(equation, row.cells, stages[at].layout)
   claim row.word(stages[at], at, key.hash) == wanted_word(stages, at, key.rank)
 }
 
-proof fn word_is_packed(solved: Cascade, rows: [Row], at: Size, key_hash: u64) {
+proof fn word_is_packed(solved: Cascade, rows: [StageRow], at: Size, key_hash: u64) {
   require fit(rows, solved.plan.stages),
     has_rows(solved.bytes, rows, solved.plan.stages),
     at < rows.size
@@ -207,11 +213,11 @@ proof fn word_is_packed(solved: Cascade, rows: [Row], at: Size, key_hash: u64) {
   cells.cell_is_packed(rows[at].cells, packed, c)
 }
 
-proof fn key_ends_right(solved: Cascade, rows: [Row], key: Ranked, at: Size) {
+proof fn key_ends_right(solved: Cascade, rows: [StageRow], key: Ranked, at: Size) {
   spec stages = solved.plan.stages
 
   require rows.size == stages.size, fit(rows, stages), has_rows(solved.bytes, rows, stages)
-  require key.rank < solved.plan.value_count, is_served(key, stages, rows)
+  require key.rank < solved.plan.rank_count, is_served(key, stages, rows)
   require at <= stages.size, not is_answered(key, stages, rows, at)
 
   claim solved.rank_from(at, entry_rank(stages, at, key.rank), key.hash) == Int(key.rank)

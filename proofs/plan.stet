@@ -22,10 +22,10 @@ proof fn has_one_more_rank(stages: [Stage], sieve_size: Int, others: [Stage], en
   if end > sieve_size { has_one_more_rank(stages, sieve_size, others, end - 1) }
 }
 
-proof fn stays_complete(stages: [Stage], sieve_size: Int, others: [Stage], value_count: Int) {
-  require is_sifted(stages, sieve_size, others), value_count > 0
-  require is_complete(others, value_count), has_no_fingerprint(others)
-  claim is_complete(stages, value_count + 1)
+proof fn stays_complete(stages: [Stage], sieve_size: Int, others: [Stage], rank_count: Int) {
+  require is_sifted(stages, sieve_size, others), rank_count > 0
+  require is_complete(others, rank_count), has_no_fingerprint(others)
+  claim is_complete(stages, rank_count + 1)
 
   has_one_more_rank(stages, sieve_size, others, stages.size)
 

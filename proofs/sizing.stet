@@ -58,10 +58,10 @@ proof fn has_single_row_size(built: Table, tallies: [Int], fingerprint_bits: Fin
   require tallies.size == built.values.size, tallies.sum() == built.key_count
   require Layout.for_keys(built.key_count) returns _
   claim built.byte_size()
-    == size_for(rank_counts(tallies), fingerprint_bits, :plain, none)
+    == size_for(ranked_counts(tallies), fingerprint_bits, :plain, none)
       + default_size(built.default is not none)
 
-  by_rank = rank_counts(tallies)
+  by_rank = ranked_counts(tallies)
   prove by_rank.size == built.values.size and by_rank.sum() == built.key_count
   prove built.body.byte_size()
     == single_row_size(built.key_count, built.values.size, fingerprint_bits)
@@ -78,7 +78,7 @@ proof fn tallies_are_counts(
   require are_codes(codes, values, entries), are_values_of(values, entries)
   require tallies.size == values.size, are_counts_by_code(tallies, hashed, codes)
   require entries.size <= max_keys, every tally in tallies { tally > 0 }
-  claim rank_counts(tallies) == keys.counts_by_rank(entries)
+  claim ranked_counts(tallies) == keys.counts_by_rank(entries)
 
   prove tallies.filter(count => count > 0) == tallies
   prove every code in 0..values.size {
@@ -163,10 +163,10 @@ internal proof fn size_is_told(
   require entries.size <= max_keys, counts.size <= 1 << 48, keys.are_counts_of(counts, entries)
   require built.is_sized_for(entries, fingerprint_bits, kind)
   claim (every count in counts { count >= 0 }) and counts.sum() <= max_keys
-  claim built.byte_size() == size_for(rank_counts(counts), fingerprint_bits, kind, default_count)
+  claim built.byte_size() == size_for(ranked_counts(counts), fingerprint_bits, kind, default_count)
 
   same_ranking(counts, entries)
-  prove rank_counts(counts) == keys.counts_by_rank(entries)
+  prove ranked_counts(counts) == keys.counts_by_rank(entries)
 }
 
 internal proof fn no_larger(
