@@ -35,10 +35,7 @@ fn rank_count_for(kind: Kind, value_count: KeyCount) -> RankCount {
   }
 }
 
-inline fn SingleRow.code_of(self, hash: u64) -> Int {
-  [a, b, c] = @layout.cells_of(hash)
-  Int(@cells.get(a) ^ @cells.get(b) ^ @cells.get(c) ^ @cells.truncate(fingerprint(hash)))
-}
+inline fn SingleRow.code_of(self, hash: u64) -> Int { Int(read_word(@cells.view(), @layout, hash)) }
 
 spec fn Table.value_for(self, hash: u64) -> Int? {
   match @body {

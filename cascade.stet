@@ -4,11 +4,12 @@
 part proofs/cascade
 
 import splitmix
-import ./cells { Cells, padding, read_cell }
+import ./cells { Cells, CellsView, padding }
 import ./keys { fingerprint }
 import ./layout { max_keys }
 import ./peeling { Equation }
 import ./plan { Plan, Stage, StageWidth, rows_size }
+import ./words { read_word }
 
 // Up to one peeling in ten stalls, and a table may have dozens of stages. So each stage gets this
 // many tries, or most seeds would fail.
@@ -51,13 +52,13 @@ pub fn Cascade.rank_of(self, key_hash: u64) -> Int? {
     if rank < stage.first { break }
 
     hash = stage_hash(key_hash, at, @bytes[start])
-    [a, b, c] = stage.layout.cells_of(hash)
-    packed = @bytes[start + 1..]
-    word = read_cell(packed, a, stage.width)
-      ^ read_cell(packed, b, stage.width)
-      ^ read_cell(packed, c, stage.width)
-      ^ cells.low_bits(fingerprint(hash), stage.width)
+    row = CellsView {
+      count: stage.layout.cell_count(),
+      width: stage.width,
+      bytes: @bytes[start + 1..],
+    }
 
+    word = read_word(row, stage.layout, hash)
     prove word == @word_at(at, key_hash) and word < 1 << stage.width
 
     // The next rank is one of the plan's, so it can't overflow.
@@ -201,9 +202,7 @@ fn is_held(key: Ranked, stages: [Stage], rows: [StageRow]) -> Bool {
   // The filter has already answered this key, unless it matches it by chance.
   row = rows[at - 1]
   hash = stage_hash(key.hash, at - 1, row.salt)
-  [a, b, c] = stages[at - 1].layout.cells_of(hash)
-  word =
-    row.cells.get(a) ^ row.cells.get(b) ^ row.cells.get(c) ^ row.cells.truncate(fingerprint(hash))
+  word = read_word(row.cells.view(), stages[at - 1].layout, hash)
   prove word == row.word(stages[at - 1], at - 1, key.hash)
   word == 0
 }

@@ -45,8 +45,22 @@ pub inline fn Cells.get(self, index: Size) -> u64 {
   read_cell(@bytes, index, @width)
 }
 
-// Reads from bytes that start with some packed cells, and have at least `padding` more after them.
-pub inline fn read_cell(bytes: [u8], index: Size, width: Width) -> u64 {
+// Cells that are read where they lie, at the start of some borrowed bytes.
+pub data CellsView { count: CellCount, width: Width, bytes: [u8] }
+  where packed_size(count, width) + padding <= bytes.size
+
+pub inline fn Cells.view(self) -> CellsView {
+  CellsView { count: @count, width: @width, bytes: @bytes }
+}
+
+pub inline fn CellsView.get(self, index: Size) -> u64 {
+  require index < @count
+  claim result == @cell(index) and result == low_bits(result, @width)
+
+  read_cell(@bytes, index, @width)
+}
+
+inline fn read_cell(bytes: [u8], index: Size, width: Width) -> u64 {
   require index * width / 8 + padding <= bytes.size
   claim result == number_at(bytes, index * width, width) and result == low_bits(result, width)
 
@@ -97,6 +111,8 @@ inline fn flip_bits(edit bytes: [u8], first_bit: Size, flips: u64) {
 
 // What a cell holds, worked out one bit at a time.
 pub spec fn Cells.cell(self, index: Int) -> u64 { number_at(@bytes, index * @width, @width) }
+
+pub spec fn CellsView.cell(self, index: Int) -> u64 { number_at(@bytes, index * @width, @width) }
 
 pub spec fn number_at(bytes: [u8], first_bit: Int, width: Int) -> u64 {
   opaque

@@ -27,6 +27,7 @@ import ./keys { Hashed, fingerprint }
 import ./layout { Layout, max_keys }
 import ./peeling { Equation }
 import ./plan { Plan, RankCount, Stage }
+import ./words { read_word }
 
 pub type KeyCount = layout.KeyCount
 
