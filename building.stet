@@ -108,7 +108,7 @@ fn row_or_staged_table(
   if kind == :weighted or default is not none {
     counts = count_by_code(hashed, codes, values.size)
     prove ranked_counts(counts).size == values.size
-    if staging_for(ranked_counts(counts), fingerprint_bits, kind, default?.key_count else 0)
+    if staging_for(ranked_counts(counts), fingerprint_bits, kind, default?.key_count)
         is some(staging) {
       return staged_table(hashed, codes, values, counts, seed, staging, default)
     }

@@ -56,7 +56,7 @@ pub fn saved_size(
 
   chosen_bits = bits_for(fingerprint_bits, has_default: default_count is not none)
   by_rank = ranked_counts(all_counts)
-  staging = staging_for(by_rank, chosen_bits, kind, default_count else 0)
+  staging = staging_for(by_rank, chosen_bits, kind, default_count)
   row_size = single_row_size(key_count, by_rank.size, chosen_bits)
   size_with(by_rank.size, Int(body_size_for(staging, row_size)), default_count is not none)
 }
@@ -77,55 +77,60 @@ fn ranked_counts(counts: [Int]) -> List<Int> {
 data Staging { kind: Kind, is_sifted: Bool, plan: Plan }
 
 // Returns the smallest of the ways that a kind allows, or none if that's a single row of cells.
+// `by_rank` has every value's count, including the default's if any key has it.
 fn staging_for(
   by_rank: [Int],
   fingerprint_bits: FingerprintBits,
   kind: Kind,
-  default_count: Int,
+  default_count: Int?,
 ) -> Staging? {
   proved require are_possible(by_rank)
   claim never panics
   claim terminates
+
+  spec has_default_keys = default_count is some(count) and count > 0
   claim if result is some(staging) {
     staging.plan.rank_count == rank_count_for(staging.kind, by_rank.size)
-      and (staging.kind == :weighted or default_count > 0)
+      and (staging.kind == :weighted or has_default_keys)
       and plan.byte_size(staging.plan.stages)
         < single_row_size(by_rank.sum(), by_rank.size, fingerprint_bits)
   }
 
   claim if result is some(staging) {
     if staging.is_sifted {
-      default_count > 0
+      has_default_keys
     } else {
       staging.plan.fingerprint_bits() == fingerprint_bits
     }
   }
 
   row_size = single_row_size(by_rank.sum(), by_rank.size, fingerprint_bits)
-  plain = smaller(none, sifted(by_rank, fingerprint_bits, :plain, default_count), row_size)
+  plain = smaller(none, sifted_staging(by_rank, fingerprint_bits, :plain, default_count), row_size)
   if kind == :plain or by_rank.is_empty() { return plain }
 
   unsifted = Staging { kind, is_sifted: false, plan: Plan.for_counts(by_rank, fingerprint_bits) }
   best = smaller(plain, unsifted, row_size)
-  smaller(best, sifted(by_rank, fingerprint_bits, kind, default_count), row_size)
+  smaller(best, sifted_staging(by_rank, fingerprint_bits, kind, default_count), row_size)
 }
 
-// Returns none if no key has the default.
-fn sifted(
+// Returns none if there's no default, or no key has it.
+fn sifted_staging(
   by_rank: [Int],
   fingerprint_bits: FingerprintBits,
   kind: Kind,
-  default_count: Int,
+  default_count: Int?,
 ) -> Staging? {
   proved require are_possible(by_rank)
   claim never panics
   claim terminates
   claim if result is some(staging) {
-    staging.plan.rank_count == rank_count_for(staging.kind, by_rank.size) and default_count > 0
+    staging.plan.rank_count == rank_count_for(staging.kind, by_rank.size)
+      and default_count is some(count)
+      and count > 0
   }
 
-  at = try by_rank.find(default_count)
-  others = by_rank[..at] + by_rank[at + 1..]
+  sifted_count = try default_count
+  others = try without_count(by_rank, sifted_count)
 
   // If every key has the default, there's nothing to tell apart.
   if others.is_empty() {
@@ -140,8 +145,22 @@ fn sifted(
   Staging {
     kind,
     is_sifted: true,
-    plan: alone.sifted(default_count, others.sum(), fingerprint_bits),
+    plan: alone.sifted(sifted_count, others.sum(), fingerprint_bits),
   }
+}
+
+// Leaves one value's count out of the ranked counts, and returns none if that value has no keys.
+//
+// A plan depends only on the counts, and not on whose they are. Equal counts are next to each
+// other, so in a tie, leaving out any of them gives the same list. A count of 0 can't match another
+// value's, since ranking drops the zeros.
+fn without_count(by_rank: [Int], count: Int) -> List<Int>? {
+  proved require are_possible(by_rank)
+  claim (result is not none) == by_rank.has(count)
+  claim if result is some(others) { count > 0 and is_permutation(others + [count], by_rank) }
+
+  at = try by_rank.find(count)
+  by_rank[..at] + by_rank[at + 1..]
 }
 
 // A tie goes to `best`, which is the simpler of the two.

@@ -138,6 +138,16 @@ test "the size that's told allows for a default's bits, unless a number is given
   expect saved_size([1000], 0, kind, default_count: 0) == 54
 }
 
+test "a default is sifted out whichever of the values with the same count it is" {
+  names = numbered("name", 9010)
+  entries = entries_with(names, [3000, 3000, 3000, 10])
+  kind = each(Kind.all)
+  built = build(entries, some_seeds, 8, kind, default: each(0, 1, 2))
+  expect entries.all(entry => built.get(entry.key) == entry.value)
+  expect built.byte_size() == saved_size([3000, 3000, 10], 8, kind, default_count: 3000)
+  expect built.byte_size() < saved_size([3000, 3000, 3000, 10], 8, kind)
+}
+
 test "a default adds at most 12 bytes, and weighting adds nothing to that" (
   scales: Scales,
   default_scale: Scale,

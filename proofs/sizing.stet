@@ -23,8 +23,8 @@ spec fn size_for(
 
   // Falling back on the plain staging changes nothing. It spares a proof that the first call
   // returns.
-  chosen = staging_for(by_rank, fingerprint_bits, kind, default_count else 0)
-    else staging_for(by_rank, fingerprint_bits, :plain, default_count else 0)
+  chosen = staging_for(by_rank, fingerprint_bits, kind, default_count)
+    else staging_for(by_rank, fingerprint_bits, :plain, default_count)
   if chosen is some(staging) { return framing + plan.byte_size(staging.plan.stages) }
 
   width = code_width(by_rank.size) + fingerprint_bits
