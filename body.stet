@@ -47,3 +47,25 @@ spec fn Table.value_for(self, hash: u64) -> Int? {
     :staged(_, staged) => @values.get(try staged.rank_from(0, 0, hash))
   }
 }
+
+// The chance that a stranger reads the position of any listed value but the default.
+fn Table.chance_of_other_values(self) -> F64 {
+  var chance = 0.0, start = 0
+  if @default is some(given) {
+    for at, value in @values {
+      if value != given.value { continue }
+      chance += @body.chance_of(start, at)
+      start = at + 1
+    }
+  }
+
+  chance + @body.chance_of(start, @values.size)
+}
+
+// The chance that a stranger reads a position in `start..end`.
+fn Body.chance_of(self, start: Size, end: Size) -> F64 {
+  match self {
+    :row(row) => F64(end - start) / 2.0.powi(row.cells.width)
+    :staged(_, staged) => staged.plan.chance_of(start, end)
+  }
+}

@@ -227,20 +227,6 @@ pub fn Table.bits_per_key(self) -> F64 { 8.0 * F64(@byte_size()) / F64(@key_coun
 pub fn Table.false_accept_chance(self) -> F64 {
   // A stranger either has the same 64-bit hash as a known key, or gets a random code.
   same_hash = F64(@key_count - (@default?.key_count else 0)) / 2.0.powi(64)
-  code_is_listed = match @body {
-    :row(row) => F64(@values.count(value => @default_value() != value)) / 2.0.powi(row.cells.width)
-    :staged(_, staged) if @default is none => 2.0.powi(-staged.plan.fingerprint_bits())
-    :staged(_, staged) => @chance_of_other_values(staged.plan)
-  }
-
-  code_is_listed + (1.0 - code_is_listed) * same_hash
-}
-
-fn Table.chance_of_other_values(self, planned: Plan) -> F64 {
-  var chance = 0.0
-  for rank, value in @values {
-    if @default_value() != value { chance += planned.chance_of(rank) }
-  }
-
-  chance
+  gets_other_value = @chance_of_other_values()
+  gets_other_value + (1.0 - gets_other_value) * same_hash
 }

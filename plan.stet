@@ -84,32 +84,41 @@ pub fn Plan.of(take stages: List<Stage>, rank_count: RankCount) -> Plan? {
   if reached == rank_count { Plan { stages, rank_count } } else { none }
 }
 
-pub fn Plan.fingerprint_bits(self) -> StageWidth {
-  claim result == fingerprint_width(@stages)
-
-  if @stages.first() is some(stage) and stage.role == :fingerprint { stage.width } else { 0 }
-}
-
 pub spec fn has_no_fingerprint(stages: [Stage]) -> Bool {
   every stage in stages { stage.role != :fingerprint }
 }
 
-spec fn fingerprint_width(stages: [Stage]) -> Int {
+// This is 0 for a sifted plan, however many bits were asked for, since its sieve takes the place of
+// a fingerprint stage. Use `Plan.chance_of` to learn how many strangers a plan lets through.
+pub spec fn fingerprint_stage_width(stages: [Stage]) -> Int {
   if stages.size > 0 and stages[0].role == :fingerprint { stages[0].width } else { 0 }
 }
 
-// The chance that a stranger ends with a rank, given that it reads a random word from each stage.
-pub fn Plan.chance_of(self, rank: Size) -> F64 {
-  var filtered = 0.0, on_course = 1.0
+// The chance that a stranger ends with a rank in `start..end`, given that it reads a random word
+// from each stage.
+pub fn Plan.chance_of(self, start: Size, end: Size) -> F64 {
+  // The ranks in `first..first + open` aren't answered yet, and each has the chance `on_course`.
+  var first = 0, open = 1, on_course = 1.0, chance = 0.0
   for stage in @stages {
-    if rank < stage.first { break }
+    chance += F64(overlap(start, end, first, stage.first)) * on_course
+    open -= stage.first - first
+    first = stage.first
 
     one_word = 2.0.powi(-stage.width)
-    if stage.role == :filter and stage.first == rank { filtered += on_course * (1.0 - one_word) }
+    if stage.role == :digit { open *= 1 << stage.width }
+    if stage.role == :filter and start <= first < end {
+      chance += F64(open) * on_course * (1.0 - one_word)
+    }
+
     on_course *= one_word
   }
 
-  filtered + on_course
+  chance + F64(overlap(start, end, first, first + open)) * on_course
+}
+
+// How many ranks are in both of two ranges.
+fn overlap(start: Int, end: Int, other_start: Int, other_end: Int) -> Int {
+  max(0, min(end, other_end) - max(start, other_start))
 }
 
 // `counts` has the number of keys for each value, by rank. A saved table holds its plan, so how
@@ -118,7 +127,8 @@ pub fn Plan.for_counts(counts: [Int], fingerprint_bits: StageWidth) -> Plan {
   require counts.size > 0, every count in counts { count > 0 }, counts.sum() <= max_keys
   claim never panics
   claim terminates
-  claim result.rank_count == counts.size and result.fingerprint_bits() == fingerprint_bits
+  claim result.rank_count == counts.size
+    and fingerprint_stage_width(result.stages) == fingerprint_bits
   claim if fingerprint_bits == 0 { has_no_fingerprint(result.stages) }
 
   var stages = List<Stage>(), keys_left = counts.sum()
@@ -135,7 +145,7 @@ pub fn Plan.for_counts(counts: [Int], fingerprint_bits: StageWidth) -> Plan {
     invariant count_ranks(stages) == min(rank + open, counts.size)
       and is_orderly(stages, counts.size)
     invariant every stage in stages { stage.first <= rank }
-    invariant fingerprint_width(stages) == fingerprint_bits
+    invariant fingerprint_stage_width(stages) == fingerprint_bits
     invariant if fingerprint_bits == 0 { has_no_fingerprint(stages) }
 
     if rank == run_end { run_end = end_of_run(counts, rank, keys_left) }

@@ -1,3 +1,5 @@
+import ./slow_models
+
 fn Plan.shape(self) -> List<(Role, Int, Int)> {
   @stages.map(stage => (stage.role, Int(stage.first), Int(stage.width)))
 }
@@ -62,8 +64,31 @@ test "the ranks' chances add up to that of passing the fingerprint" (
 ) {
   planned = Plan.for_counts(counts_of(draws), bits)
   var total = 0.0
-  for rank in 0..draws.size { total += planned.chance_of(rank) }
+  for rank in 0..draws.size { total += planned.chance_of(rank, rank + 1) }
   expect (total / 2.0.powi(-bits) - 1.0).abs() < 0.000_000_001
+}
+
+test "the chance of some ranks is exactly the sum of the chances of each" (
+  draws: Draws,
+  bits: StageWidth,
+) {
+  counts = counts_of(draws)
+  sifted = Plan.for_counts(counts, 0).sifted(1000, counts.sum(), bits)
+  planned = each(Plan.for_counts(counts, bits), sifted)
+  for start in 0..=planned.rank_count {
+    var total = 0.0
+    expect planned.chance_of(start, start) == 0.0
+    for last in start..planned.rank_count {
+      total += slow_models.chance_of_rank(planned.stages, last)
+      expect planned.chance_of(start, last + 1) == total
+    }
+  }
+}
+
+// The builder makes no such plan, but a table that's loaded may have one.
+test "a filter turns strangers away from every rank that's still open" {
+  planned = try Plan.of([stage_for(:digit, 0, 2, 9), stage_for(:filter, 1, 1, 9)], 4)
+  expect planned.chance_of(1, 2) == 0.5 and planned.chance_of(0, 4) == 1.0
 }
 
 test "a sieve takes the place of fingerprints, and is wider if that saves room" {
@@ -83,5 +108,5 @@ test "a sifted plan has one more rank, which nearly all strangers get" (
   others = each(Plan.for_counts(counts, 0), Plan.for_codes(counts.sum(), each(0, 31)))
   planned = others.sifted(1 << default_scale, counts.sum(), bits)
   expect Plan.of(planned.stages, others.rank_count + 1) == planned
-  expect planned.chance_of(0) >= 1.0 - 2.0.powi(-bits)
+  expect planned.chance_of(0, 1) >= 1.0 - 2.0.powi(-bits)
 }

@@ -100,7 +100,7 @@ fn staging_for(
     if staging.is_sifted {
       has_default_keys
     } else {
-      staging.plan.fingerprint_bits() == fingerprint_bits
+      plan.fingerprint_stage_width(staging.plan.stages) == fingerprint_bits
     }
   }
 
