@@ -1,7 +1,7 @@
 // Saves a table as bytes, so that it can be built on one machine and used on another.
 //
-// Without a default, a plain table is in version 1 of the format, and a weighted one is in
-// version 2. Numbers are little-endian. Version 1 is:
+// The version says whether the table has stages and whether it has a default, as `Version` lists.
+// Numbers are little-endian. Version 1 has a single row:
 //
 //   4 bytes   "KEYL"
 //   1 byte    the format's version, which is 1
@@ -15,11 +15,11 @@
 //   the cells, lowest bit first, and padded to a whole byte with zeros, which a reader ignores
 //   4 bytes   the CRC-32 of all that comes before
 //
-// Version 2 is:
+// Version 2 has stages:
 //
 //   4 bytes   "KEYL"
 //   1 byte    the format's version, which is 2
-//   1 byte    zero
+//   1 byte    the kind, which is 0 for weighted
 //   8 bytes   the seed
 //   4 bytes   the number of keys
 //   4 bytes   the number of values
@@ -41,8 +41,8 @@
 //   8 bytes   its value
 //   4 bytes   the number of keys that have it
 //
-// Version 4 also holds a plain table that sifts out its default's keys, and then has a 1 in the
-// byte after the version. Such a table may have more ranks than values, and the rest give the
+// Version 4 also holds a plain table that sifts out its default's keys, and then its kind is 1.
+// Such a table may have more ranks than values, and the rest give the
 // default.
 //
 // The version also stands for how a key is hashed, pointed at its cells and given a fingerprint.
@@ -53,13 +53,34 @@ part of keyless
 import crc
 
 const magic = "KEYL"
-const row_version: u8 = 1
-const staged_version: u8 = 2
-const added_for_default: u8 = 2
-const last_version = staged_version + added_for_default
 const header_size = 30
 const value_size = 8
 const checksum_size = 4
+
+// A table is saved in the version that has just what it needs, so that earlier releases can read it
+// if they know all of that.
+table Version         | number: u8 | is_staged: Bool | has_default: Bool {
+  row                 | 1          | false           | false
+  staged              | 2          | true            | false
+  row_with_default    | 3          | false           | true
+  staged_with_default | 4          | true            | true
+}
+
+fn Table.version(self) -> Version {
+  claim result.is_staged == (@body is :staged(_, _))
+    and result.has_default == (@default is not none)
+
+  match @body {
+    :row(_) => if @default is none { :row } else { :row_with_default }
+    :staged(_, _) => if @default is none { :staged } else { :staged_with_default }
+  }
+}
+
+// This follows the version in a table of stages. Version 2 only had weighted tables, and left the
+// byte at 0, so plain ones took 1 when they came to have stages.
+fn kind_byte(kind: Kind) -> u8 {
+  if kind == :plain { 1 } else { 0 }
+}
 
 pub type LoadError = not_a_table | unknown_version(u8) | damaged
 
@@ -67,7 +88,7 @@ LoadError is Shown {
   fn text(self) -> Text {
     match self {
       :not_a_table => "these bytes aren't a saved table"
-      :unknown_version(version) => "the table is in version {version} of the format, and only versions {row_version} to {last_version} can be read"
+      :unknown_version(version) => "the table is in version {version} of the format, and only versions 1 to {Version.all.size} can be read"
       :damaged => "the saved table is damaged or incomplete"
     }
   }
@@ -89,18 +110,6 @@ fn default_size(has_default: Bool) -> Size {
   if has_default { value_size + 4 } else { 0 }
 }
 
-fn kind_byte(kind: Kind) -> u8 {
-  if kind == :plain { 1 } else { 0 }
-}
-
-fn Table.version(self) -> u8 {
-  if @default is none { @body.version() } else { @body.version() + added_for_default }
-}
-
-fn Body.version(self) -> u8 {
-  if self is :row(_) { row_version } else { staged_version }
-}
-
 pub fn Table.to_bytes(self) -> List<u8> {
   claim never panics
   claim result.size == @byte_size() and @is_saved_as(result)
@@ -109,8 +118,8 @@ pub fn Table.to_bytes(self) -> List<u8> {
   bytes.reserve(@byte_size())
   bytes.extend(magic)
   match @body {
-    :row(row) => bytes.extend([@version(), u8(row.cells.width)])
-    :staged(kind, _) => bytes.extend([@version(), kind_byte(kind)])
+    :row(row) => bytes.extend([@version().number, u8(row.cells.width)])
+    :staged(kind, _) => bytes.extend([@version().number, kind_byte(kind)])
   }
 
   bytes.put_le64(@seed)
@@ -194,10 +203,7 @@ pub fn Table.from_bytes(take bytes: List<u8>) -> Table fails LoadError {
     if saved.is_saved_as(old bytes) { succeeds and result == saved }
   }
 
-  if not bytes.starts_with(magic) { fail :not_a_table }
-  version = bytes.get(4) else fail :damaged
-  if not (row_version <= version <= last_version) { fail :unknown_version(version) }
-
+  version = load_version(bytes)
   end = bytes.size - checksum_size
   if end < header_size or bytes.load_le32(end) != crc.crc32(0, bytes[..end]) { fail :damaged }
 
@@ -205,28 +211,40 @@ pub fn Table.from_bytes(take bytes: List<u8>) -> Table fails LoadError {
   key_count = KeyCount.of(bytes.load_le32(14)) else fail :damaged
   value_count = Int(bytes.load_le32(18))
   body_start = header_size + value_count * value_size
-  has_default = version > staged_version
-  body_end = end - default_size(has_default)
+  body_end = end - default_size(version.has_default)
   if value_count > key_count or body_start > body_end { fail :damaged }
 
-  var default: Default? = none, body_version = version
-  if has_default {
-    default_count = bytes.load_le32(body_end + value_size)
-    if default_count > key_count { fail :damaged }
-    default = Default { value: Int.wrap(bytes.load_le64(body_end)), key_count: default_count }
-    body_version -= added_for_default
-  }
-
   values = bytes[header_size..body_start].load_le64s(value => Int.wrap(value))
-  bytes.truncate(body_end)
-  body = if body_version == row_version {
-    load_row(bytes, body_start, value_count)
+  default: Default? = if version.has_default {
+    load_default(bytes, body_end, key_count)
   } else {
-    load_staged(bytes, body_start, value_count)
+    none
   }
 
-  if body is some(:staged(:plain, _)) and not has_default { fail :damaged }
+  bytes.truncate(body_end)
+  body = if version.is_staged {
+    load_staged(bytes, body_start, value_count)
+  } else {
+    load_row(bytes, body_start, value_count)
+  }
+
+  // A plain table only has stages to sift out its default's keys.
+  if body is some(:staged(:plain, _)) and default is none { fail :damaged }
   Table { seed, key_count, values, default, body: body else fail :damaged }
+}
+
+fn load_version(bytes: [u8]) -> Version fails LoadError {
+  if not bytes.starts_with(magic) { fail :not_a_table }
+  number = bytes.get(4) else fail :damaged
+  Version.all.first_where(version => version.number == number) else fail :unknown_version(number)
+}
+
+fn load_default(bytes: [u8], start: Size, table_key_count: KeyCount) -> Default fails LoadError {
+  proved require start + default_size(true) <= bytes.size
+
+  key_count = bytes.load_le32(start + value_size)
+  if key_count > table_key_count { fail :damaged }
+  Default { value: Int.wrap(bytes.load_le64(start)), key_count }
 }
 
 // Like `load_staged`, this takes a saved table up to the end of its body.
@@ -234,11 +252,13 @@ fn load_row(take bytes: List<u8>, body_start: Size, value_count: KeyCount) -> Bo
   proved require header_size <= body_start <= bytes.size
   claim never panics
   claim if result is some(body) {
-    body.is_saved_in(old bytes, row_version, body_start, value_count)
+    body is :row(_) and body.is_saved_in(old bytes, body_start, value_count)
   }
 
   claim every saved: Body {
-    if saved.is_saved_in(old bytes, row_version, body_start, value_count) { result == saved }
+    if saved is :row(_) and saved.is_saved_in(old bytes, body_start, value_count) {
+      result == saved
+    }
   }
 
   width = try Width.of(bytes[5])
@@ -254,11 +274,13 @@ fn load_staged(take bytes: List<u8>, body_start: Size, value_count: KeyCount) ->
   proved require header_size <= body_start <= bytes.size
   claim never panics
   claim if result is some(body) {
-    body.is_saved_in(old bytes, staged_version, body_start, value_count)
+    body is :staged(_, _) and body.is_saved_in(old bytes, body_start, value_count)
   }
 
   claim every saved: Body {
-    if saved.is_saved_in(old bytes, staged_version, body_start, value_count) { result == saved }
+    if saved is :staged(_, _) and saved.is_saved_in(old bytes, body_start, value_count) {
+      result == saved
+    }
   }
 
   stage_count = try Size.of(bytes.load_le64(22))
@@ -314,12 +336,7 @@ spec fn Table.is_saved_as(self, bytes: [u8]) -> Bool {
   body_end >= header_size
     and @is_header(bytes)
     and has_values(bytes, @values)
-    and @body.is_saved_in(
-      bytes[..body_end],
-      @body.version(),
-      header_size + @values.size * value_size,
-      @values.size,
-    )
+    and @body.is_saved_in(bytes[..body_end], header_size + @values.size * value_size, @values.size)
     and has_default_at(bytes, body_end, @default)
     and bytes.load_le32(end) == crc.crc32(0, bytes[..end])
 }
@@ -327,35 +344,27 @@ spec fn Table.is_saved_as(self, bytes: [u8]) -> Bool {
 spec fn Table.is_header(self, bytes: [u8]) -> Bool {
   bytes.size >= header_size
     and bytes[..4] == magic.bytes
-    and bytes[4] == @version()
+    and bytes[4] == @version().number
     and bytes.load_le64(6) == @seed
     and bytes.load_le32(14) == @key_count
     and bytes.load_le32(18) == @values.size
-    and @body.is_in_header(bytes, @body.version())
+    and @body.is_in_header(bytes)
 }
 
-spec fn Body.is_in_header(self, bytes: [u8], version: u8) -> Bool {
+spec fn Body.is_in_header(self, bytes: [u8]) -> Bool {
   bytes.size >= header_size and match self {
-    :row(row) => version == row_version
-      and bytes[5] == row.cells.width
+    :row(row) => bytes[5] == row.cells.width
       and bytes.load_le32(22) == row.layout.segment_size
       and bytes.load_le32(26) == row.layout.window_count
-    :staged(kind, staged) => version == staged_version
-      and bytes[5] == kind_byte(kind)
-      and bytes.load_le64(22) == staged.plan.stages.size
+    :staged(kind, staged) =>
+      bytes[5] == kind_byte(kind) and bytes.load_le64(22) == staged.plan.stages.size
   }
 }
 
 // `bytes` is a saved table up to the end of its body.
-spec fn Body.is_saved_in(
-  self,
-  bytes: [u8],
-  version: u8,
-  start: Size,
-  value_count: KeyCount,
-) -> Bool {
+spec fn Body.is_saved_in(self, bytes: [u8], start: Size, value_count: KeyCount) -> Bool {
   @suits(value_count)
-    and @is_in_header(bytes, version)
+    and @is_in_header(bytes)
     and start <= bytes.size
     and @is_saved_as(bytes[start..])
 }
