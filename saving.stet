@@ -42,8 +42,7 @@
 //   4 bytes   the number of keys that have it
 //
 // Version 4 also holds a plain table that sifts out its default's keys, and then its kind is 1.
-// Such a table may have more ranks than values, and the rest give the
-// default.
+// Such a table may have more ranks than values, and the rest give the default.
 //
 // The version also stands for how a key is hashed, pointed at its cells and given a fingerprint.
 // version_1.tests and version_2.tests spell those out.
@@ -214,13 +213,13 @@ pub fn Table.from_bytes(take bytes: List<u8>) -> Table fails LoadError {
   body_end = end - default_size(version.has_default)
   if value_count > key_count or body_start > body_end { fail :damaged }
 
-  values = bytes[header_size..body_start].load_le64s(value => Int.wrap(value))
   default: Default? = if version.has_default {
     load_default(bytes, body_end, key_count)
   } else {
     none
   }
 
+  values = bytes[header_size..body_start].load_le64s(value => Int.wrap(value))
   bytes.truncate(body_end)
   body = if version.is_staged {
     load_staged(bytes, body_start, value_count)
