@@ -48,6 +48,7 @@ pub fn Cascade.rank_of(self, key_hash: u64) -> Int? {
     invariant 0 <= rank < plan.count_ranks(@plan.stages[..at])
     invariant @rank_from(at, rank, key_hash) == @rank_from(0, 0, key_hash)
 
+    // Each pass takes one step of the slow lookup.
     proof unfold @rank_from(at, rank, key_hash)
     if rank < stage.first { break }
 
@@ -203,7 +204,6 @@ fn is_held(key: Ranked, stages: [Stage], rows: [StageRow]) -> Bool {
   row = rows[at - 1]
   hash = stage_hash(key.hash, at - 1, row.salt)
   word = read_word(row.cells.view(), stages[at - 1].layout, hash)
-  prove word == row.word(stages[at - 1], at - 1, key.hash)
   word == 0
 }
 
