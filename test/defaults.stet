@@ -7,8 +7,9 @@ const default_count = 9_000_000
 const other_counts: List<Int> = [600_000, 200_000, 100_000, 100_000]
 
 fn main() {
+  counts = [default_count] + other_counts
   for kind in Kind.all {
-    sifted = Trial.run([default_count] + other_counts, 8, kind, default: first_value)
+    sifted = Trial.run(counts, 8, kind, default: first_value)
     if sifted.saved_size != keyless.saved_size(other_counts, 8, kind, default_count) {
       panic("another size was told")
     }
