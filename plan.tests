@@ -74,8 +74,11 @@ test "the chance of some ranks is exactly the sum of the chances of each" (
 ) {
   counts = counts_of(draws)
   sifted = Plan.for_counts(counts, 0).sifted(1000, counts.sum(), bits)
-  planned = each(Plan.for_counts(counts, bits), sifted)
-  for start in 0..=planned.rank_count {
+  expect sifted.chance_of(0, 1) == slow_models.chance_of_rank(sifted.stages, 0)
+
+  // A sifted default's chance is so near 1 that adding the others' would round. No table does that.
+  (planned, first_start) = each((Plan.for_counts(counts, bits), 0), (sifted, 1))
+  for start in first_start..=planned.rank_count {
     var total = 0.0
     expect planned.chance_of(start, start) == 0.0
     for last in start..planned.rank_count {
